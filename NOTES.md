@@ -1,0 +1,21 @@
+# Notes
+
+## Open questions
+SPEC.md is a brief, so these were decided without the owner.
+
+- **May an agenda have pauses?** Yes, and it may begin late, since otherwise an expert who arrives late could make a meeting impossible. A pause counts as waiting for everyone who has joined and can't leave yet.
+- **What is the old agenda?** The old module's order, run without pauses from the start of the meeting. If that isn't valid, its waiting is still shown, but the new agenda may have more.
+- **What if the selected issues can't all be held?** The old selection knows nothing of availability. The command keeps that selection, so it refuses and drops nothing.
+- **Can an expert be away in the middle?** No. Experts stay from their first item through their last, so each is available for one stretch of time.
+- **Can a meeting pass midnight?** No. Times are whole minutes of one day, on one clock.
+
+## Rules that must always hold
+1. Every issue that the old module selects is on the agenda once, for its full time, and no other issue is.
+2. Nobody is needed at a time when they aren't available.
+3. A vote never comes before the end of its discussion.
+4. Items never overlap, or fall outside the meeting's hours.
+5. We never wait longer in total than we would under the old agenda, if that one is valid.
+6. If I join and leave when I'm told to, I miss none of my items, and the rest of my stay is the waiting that's reported.
+7. I'm only told that no agenda is possible, or that none has less waiting, if that's true.
+
+## Other rules
