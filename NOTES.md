@@ -19,3 +19,6 @@ SPEC.md is a brief, so these were decided without the owner.
 7. I'm only told that no agenda is possible, or that none has less waiting, if that's true.
 
 ## Other rules
+- The selection passes over an issue that doesn't fit, and goes on to the next. Equal priorities go by issue number.
+- A vote is selected only if its discussion is done or selected. A vote that outranks its open discussion brings it along, if both fit.
+- The old order compares topics by their bytes, so capitals come first, and then goes by issue number.

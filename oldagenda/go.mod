@@ -1,0 +1,3 @@
+module oldagenda
+
+go 1.23
