@@ -1,0 +1,83 @@
+// The input file: a meeting's hours, the group's experts, and all of its issues.
+import json { Json }
+import ./clock { Length, Time }
+
+pub type Id = Int where it >= 1
+pub type Name = Text where not it.is_blank(), "can't be blank"
+pub type Status = open | deferred | done
+
+// An expert who gives no times is available all day.
+pub data Expert { name: Name, from: Time = Time { minute: 0 }, until: Time = Time { minute: 1440 } }
+  where from.minute <= until.minute, "has `until` before `from`"
+
+pub data Issue {
+  id: Id,
+  title: Text,
+  topic: Text,
+  minutes: Length,
+  experts: List<Text>,
+  priority: Int = 0,
+  status: Status = :open,
+  vote_on: Id? = none,  // A vote names its discussion. Any other issue is a discussion.
+}
+
+pub data Backlog { start: Time, end: Time, experts: List<Expert>, issues: List<Issue> }
+  where start.minute < end.minute, "must have `start` before `end`"
+
+Expert is Json
+Issue is Json
+Backlog is Json
+
+pub type Mistake =
+  | repeated_expert(name: Text)
+  | repeated_issue(id: Id)
+  | unknown_expert(id: Id, name: Text)
+  | unknown_discussion(vote: Id, target: Id)
+  | vote_on_vote(vote: Id, target: Id)
+
+pub Mistake is Shown {
+  fn text(self) -> Text {
+    match self {
+      :repeated_expert(name) => "two experts are named {json.quote(name)}"
+      :repeated_issue(id) => "two issues are numbered {id}"
+      :unknown_expert(id, name) => "#{id} needs {json.quote(name)}, who isn't among the experts"
+      :unknown_discussion(vote, target) => "#{vote} is a vote on #{target}, which isn't listed"
+      :vote_on_vote(vote, target) => "#{vote} is a vote on #{target}, which is itself a vote"
+    }
+  }
+}
+
+// Unknown fields are refused, since a misspelled `until` or `vote_on` would silently drop a rule.
+pub fn parse(source: [u8]) -> Backlog {
+  backlog = json.decode_strict<Backlog>(source)
+  check_experts(backlog)
+  check_votes(backlog.issues)
+  backlog
+}
+
+fn check_experts(backlog: Backlog) {
+  var names = Set<Text>()
+  for expert in backlog.experts {
+    if not names.add(expert.name) { fail Mistake.repeated_expert(expert.name) }
+  }
+
+  for issue in backlog.issues {
+    for name in issue.experts {
+      if not names.has(name) { fail Mistake.unknown_expert(issue.id, name) }
+    }
+  }
+}
+
+fn check_votes(issues: [Issue]) {
+  var is_vote = Map<Id, Bool>()
+  for issue in issues {
+    if is_vote.has(issue.id) { fail Mistake.repeated_issue(issue.id) }
+    is_vote[issue.id] = issue.vote_on is not none
+  }
+
+  for issue in issues {
+    target = issue.vote_on else continue
+    target_is_vote = is_vote.get(target) else fail Mistake.unknown_discussion(issue.id, target)
+    if target_is_vote { fail Mistake.vote_on_vote(issue.id, target) }
+  }
+}
