@@ -1,0 +1,41 @@
+// One meeting: the issues that the old module selected, and the experts whom they need.
+import ./backlog { Backlog, Expert, Id, Issue }
+import ./clock { Minute }
+import ./legacy { Entry, Legacy }
+
+// The issues are in the old order, by topic.
+pub data Meeting { start: Minute, end: Minute, experts: List<Expert>, issues: List<Issue> }
+  where start + issues.sum(issue => issue.minutes) <= end
+
+// The old module's answer isn't a set of issues that the meeting could take up.
+pub data BadSelection {}
+
+pub fn select(backlog: Backlog) -> Meeting {
+  start = backlog.start.minute
+  end = backlog.end.minute
+  ids = Legacy.agenda(backlog.issues.map(issue => entry_for(issue)), end - start)
+
+  by_id = Map.of(backlog.issues, issue => (issue.id, issue))
+  var issues = List<Issue>()
+  for id in ids {
+    issue = by_id.get(id) else fail BadSelection {}
+    if issue.status != :open or lacks_discussion(issue, ids, by_id) { fail BadSelection {} }
+    issues.push(issue)
+  }
+
+  is_too_long = start + issues.sum(issue => issue.minutes) > end
+  if is_too_long or Set.of(ids).size != ids.size { fail BadSelection {} }
+
+  needed = Set.of(issues.flat_map(issue => issue.experts))
+  Meeting { start, end, experts: backlog.experts.filter(expert => needed.has(expert.name)), issues }
+}
+
+fn entry_for(issue: Issue) -> Entry {
+  Issue { id, topic, minutes, priority, status, vote_on, .. } = issue
+  Entry { id, topic, minutes, priority, status, vote_on }
+}
+
+// A discussion that's neither done nor selected would come after its vote, at some later meeting.
+fn lacks_discussion(issue: Issue, selected: [Id], by_id: Map<Id, Issue>) -> Bool {
+  issue.vote_on is some(id) and not selected.has(id) and by_id.get(id)?.status != :done
+}
