@@ -21,7 +21,7 @@ spec fn holds_each_issue_once(meeting: Meeting, slots: [Slot]) -> Bool {
     and (every slot in slots { meeting.issues.has(slot.issue) })
 }
 
-spec fn gives_full_time(slots: [Slot]) -> Bool {
+pub spec fn gives_full_time(slots: [Slot]) -> Bool {
   every slot in slots { slot.end == slot.start + slot.issue.minutes }
 }
 
@@ -29,7 +29,7 @@ spec fn keeps_to_hours(meeting: Meeting, slots: [Slot]) -> Bool {
   every slot in slots { meeting.start <= slot.start and slot.end <= meeting.end }
 }
 
-spec fn never_overlaps(slots: [Slot]) -> Bool {
+pub spec fn never_overlaps(slots: [Slot]) -> Bool {
   every later in 0..slots.size {
     every earlier in 0..later { slots[earlier].end <= slots[later].start }
   }
