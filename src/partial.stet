@@ -108,7 +108,7 @@ proof fn rises_steadily(a: Partial, from: Int, to: Int) {
 pub data Next {
   minutes: Length,
   earliest_start: Minute,
-  latest_end: Minute,
+  latest_end: Int,
   idle: Size,            // how many experts wait through it
   present: Size,         // how many can't leave after it
   last_arrival: Minute,  // for the issues that are left after it

@@ -1,0 +1,48 @@
+import ./agenda
+import ./attendance
+import ./model
+import ./samples { expert, issue }
+
+fn starts(meeting: Meeting) -> List<(Int, Int)> {
+  slots = least_waiting(meeting) else panic("there's a valid agenda")
+  slots.map(slot => (Int(slot.issue.id), Int(slot.start)))
+}
+
+test "an item moves later, so that its expert doesn't wait for a latecomer" {
+  experts = [expert("Ana"), expert("Bo", from: 50)]
+  issues = [issue(1, 10, "Ana Bo"), issue(2, 10, "Ana")]
+  expect starts(Meeting { start: 0, end: 60, experts, issues }) == [(2, 40), (1, 50)]
+}
+
+test "a pause goes where the fewest experts wait through it" {
+  experts = [expert("Ana"), expert("Bo"), expert("Early", until: 10), expert("Late", from: 50)]
+  issues = [issue(1, 10, "Ana Early"), issue(2, 10, "Ana Bo"), issue(3, 10, "Ana Bo Late")]
+  expect starts(Meeting { start: 0, end: 60, experts, issues }) == [(1, 0), (2, 40), (3, 50)]
+}
+
+test "a vote follows its discussion, even if it would cost less ahead of it" {
+  experts = [expert("Ana", until: 30), expert("Bo", until: 10), expert("Cy", from: 10)]
+  issues = [issue(1, 10, "Ana Bo"), issue(2, 10, "Cy"), issue(3, 10, "Ana", vote_on: 2)]
+  expect starts(Meeting { start: 0, end: 30, experts, issues }) == [(1, 0), (2, 10), (3, 20)]
+}
+
+// Returns the waiting of the agenda that was found, once it's known to be valid.
+fn found_waiting(meeting: Meeting) -> Int? {
+  slots = try least_waiting(meeting)
+  expect agenda.find_fault(meeting, slots) is none
+  attendance.total_waiting(meeting, slots)
+}
+
+test "it finds the least waiting of any order and any pauses, or that nothing is valid" {
+  set_time_limit(120s)
+  var impossible = 0, with_waiting = 0
+  for seed in 0..1500 {
+    meeting = model.random_meeting(u64(seed), issue_count: seed % 6, most_spare: 8)
+    least = model.least_waiting(meeting)
+    expect found_waiting(meeting) == least
+    if least is none { impossible += 1 } else if least != 0 { with_waiting += 1 }
+  }
+
+  // The samples would show little if they were nearly all impossible, or all easy.
+  expect impossible > 100 and with_waiting > 100
+}
