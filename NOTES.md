@@ -23,3 +23,5 @@ SPEC.md is a brief, so these were decided without the owner.
 - A vote is selected only if its discussion is done or selected. A vote that outranks its open discussion brings it along, if both fit.
 - The old order compares topics by their bytes, so capitals come first, and then goes by issue number.
 - A file is refused if it has an unknown field, a repeated name or number, an unlisted expert or discussion, or a vote on a vote, even in an issue that isn't selected.
+- If the old agenda is valid and the search finds nothing with less waiting, the old one is printed.
+- An expert whom no selected issue needs isn't listed.

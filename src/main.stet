@@ -4,17 +4,18 @@
 import cli
 import io
 import system
-import ./agenda
 import ./backlog
 import ./meeting
+import ./plan
 import ./report
 
-// Prints a timed agenda for the meeting in FILE, or on standard input.
+// Orders the issues in FILE, or on standard input, so that experts spend less time waiting.
 data Options { file: cli.File? }
 
 Options is cli.Cli { file as "FILE" }
 
 table Trouble   | exit_code: u8 {
+  impossible    | 1
   bad_input     | 2
   output_lost   | 3
   bad_selection | 5
@@ -31,8 +32,11 @@ fn run(options: Options) {
     fail Failure { trouble: :bad_selection, message: "the old module's selection is wrong" }
   }
 
-  text = report.render(selected, agenda.by_topic(selected))
-  io.with_stdout(add => add(text)) catch e {
+  chosen = plan.make(selected) catch _ {
+    fail Failure { trouble: :impossible, message: "no agenda fits the experts' times" }
+  }
+
+  io.with_stdout(add => add(report.render(chosen))) catch e {
     fail Failure { trouble: :output_lost, message: "the output is incomplete: {e}" }
   }
 }

@@ -15,6 +15,46 @@ test "the example's agenda, from a file or from standard input" with scenarios {
   })
 }
 
+// By topic, the vote is first. Bo has to be heard first, and Cy isn't there until 09:20.
+const awkward = """
+  \{"start": "09:00", "end": "09:31",
+   "experts": [\{"name": "Ana"}, \{"name": "Bo", "until": "09:10"}, \{"name": "Cy", "from": "09:20"}],
+   "issues": [
+    \{"id": 1, "title": "Gaps", "topic": "Grid", "minutes": 10, "experts": ["Ana", "Bo"]},
+    \{"id": 2, "title": "Adopt", "topic": "Ballots", "minutes": 1, "experts": ["Ana"], "vote_on": 3},
+    \{"id": 3, "title": "Ruby", "topic": "Text", "minutes": 10, "experts": ["Ana", "Cy"]}]}
+  """
+
+test "a pause is shown, and so is why the old agenda isn't valid" with scenarios {
+  stdout = """
+    Time         Issue  Topic    Title               Experts
+    09:00-09:10  #1     Grid     Gaps                Ana, Bo
+    09:10-09:20                  (pause)
+    09:20-09:30  #3     Text     Ruby                Ana, Cy
+    09:30-09:31  #2     Ballots  Adopt (vote on #3)  Ana
+
+    Expert  Joins  Leaves  Waits  Waits by topic
+    Ana     09:00  09:31      10               0
+    Bo      09:00  09:10       0               0
+    Cy      09:20  09:30       0               0
+
+    Waiting in this order: 10 minutes
+    Waiting sorted by topic: 0 minutes (#2 #1 #3)
+    The order by topic isn't valid: Bo isn't available for #1.
+
+    """
+  with_tool(() => {
+    expect run_command("", input: awkward) == CommandResult { stdout }
+  })
+}
+
+test "a meeting with no valid agenda ends with 1" with scenarios {
+  with_tool(() => {
+    expect run_command("", input: awkward.replace("09:31", "09:30"))
+      == CommandResult { exit_code: 1, stderr: "agenda: no agenda fits the experts' times\n" }
+  })
+}
+
 test "a meeting that's too short for any issue has no agenda" with scenarios {
   with_tool(() => {
     expect run_command("", input: styles.replace("11:30", "09:10"))

@@ -1,15 +1,14 @@
 // The text that the command prints.
+import printf
 import unicode
 import ./agenda { Slot }
 import ./attendance
 import ./clock { Minute }
-import ./meeting { Meeting }
+import ./plan { Plan }
 
-pub fn render(meeting: Meeting, slots: [Slot]) -> Text {
-  if slots.is_empty() { return "No issue was selected for this meeting.\n" }
-  total = attendance.total_waiting(meeting, slots)
-  sections = [timetable(slots), stays(meeting, slots), "Waiting: {minutes(total)}.\n"]
-  sections.join("\n")
+pub fn render(plan: Plan) -> Text {
+  if plan.slots.is_empty() { return "No issue was selected for this meeting.\n" }
+  [timetable(plan.slots), stays(plan), totals(plan)].join("\n")
 }
 
 fn timetable(slots: [Slot]) -> Text {
@@ -33,15 +32,37 @@ fn timetable(slots: [Slot]) -> Text {
   unicode.format_table(rows, [])
 }
 
-fn stays(meeting: Meeting, slots: [Slot]) -> Text {
-  var rows: List<List<Text>> = [["Expert", "Joins", "Leaves", "Waits"]]
-  for expert in meeting.experts {
-    stay =
-      attendance.stay(expert.name, slots) else panic("a meeting has only experts whom it needs")
-    rows.push([expert.name, clock.format(stay.joins), clock.format(stay.leaves), "{stay.waiting}"])
+fn stays(plan: Plan) -> Text {
+  var rows: List<List<Text>> = [["Expert", "Joins", "Leaves", "Waits", "Waits by topic"]]
+  for expert in plan.meeting.experts {
+    stay = stay_of(expert.name, plan.slots)
+    rows.push([
+      expert.name,
+      clock.format(stay.joins),
+      clock.format(stay.leaves),
+      "{stay.waiting}",
+      "{stay_of(expert.name, plan.by_topic).waiting}",
+    ])
   }
 
-  unicode.format_table(rows, [:left, :left, :left, :right])
+  unicode.format_table(rows, [:left, :left, :left, :right, :right])
+}
+
+fn stay_of(name: Text, slots: [Slot]) -> attendance.Stay {
+  attendance.stay(name, slots) else panic("a meeting has only the experts whom it needs")
+}
+
+fn totals(plan: Plan) -> Text {
+  waiting = attendance.total_waiting(plan.meeting, plan.slots)
+  old_waiting = attendance.total_waiting(plan.meeting, plan.by_topic)
+  old_order = plan.by_topic.map(slot => "#{slot.issue.id}").join(" ")
+  var text = "Waiting in this order: {minutes(waiting)}\n"
+  text.add("Waiting sorted by topic: {minutes(old_waiting)} ({old_order})\n")
+  if agenda.find_fault(plan.meeting, plan.by_topic) is some(fault) {
+    text.add("The order by topic isn't valid: {printf.replace_control_chars("{fault}")}.\n")
+  }
+
+  text
 }
 
 fn span(start: Minute, end: Minute) -> Text { "{clock.format(start)}-{clock.format(end)}" }

@@ -1,0 +1,42 @@
+// The agenda that's printed. Nothing is proved about what the search returns, so it's checked here,
+// and the claims say that no Plan can skip the check.
+import ./agenda { Slot }
+import ./attendance
+import ./meeting { Meeting }
+import ./search
+
+pub type Plan {
+  pub readonly meeting: Meeting,
+  pub readonly slots: List<Slot>,
+  pub readonly by_topic: List<Slot>,
+}
+  claim agenda.is_valid(@meeting, @slots)
+  claim agenda.is_old_agenda(@meeting, @by_topic)
+  claim if agenda.is_valid(@meeting, @by_topic) {
+    attendance.waiting_of_all(@meeting, @slots) <= attendance.waiting_of_all(@meeting, @by_topic)
+  }
+
+pub type NoPlan = impossible
+
+pub fn make(meeting: Meeting) -> Plan {
+  claim if succeeds { result.meeting == meeting }
+  claim if agenda.is_valid(meeting, agenda.by_topic(meeting)) { succeeds }
+
+  by_topic = agenda.by_topic(meeting)
+  found = search.least_waiting(meeting)
+  if found is some(slots) and agenda.find_fault(meeting, slots) is some(fault) {
+    panic("the search's agenda isn't valid: {fault}")
+  }
+
+  // A tie goes to the old agenda, which keeps each topic together.
+  if agenda.find_fault(meeting, by_topic) is none and not waits_less(meeting, found, by_topic) {
+    return Plan { meeting, slots: by_topic, by_topic }
+  }
+
+  Plan { meeting, slots: found else fail NoPlan.impossible, by_topic }
+}
+
+fn waits_less(meeting: Meeting, found: List<Slot>?, by_topic: [Slot]) -> Bool {
+  found is some(slots)
+    and attendance.total_waiting(meeting, slots) < attendance.total_waiting(meeting, by_topic)
+}
