@@ -25,3 +25,4 @@ SPEC.md is a brief, so these were decided without the owner.
 - A file is refused if it has an unknown field, a repeated name or number, an unlisted expert or discussion, or a vote on a vote, even in an issue that isn't selected.
 - If the old agenda is valid and the search finds nothing with less waiting, the old one is printed.
 - An expert whom no selected issue needs isn't listed.
+- The search is limited by its width and not by the clock, so the same input always gives the same agenda.

@@ -1,4 +1,4 @@
-// agenda [FILE]
+// agenda [FILE] [--width N]
 //
 // Reads a working group's experts and issues, and prints a timed agenda for its next meeting.
 import cli
@@ -8,16 +8,21 @@ import ./backlog
 import ./meeting
 import ./plan
 import ./report
+import ./search
 
 // Orders the issues in FILE, or on standard input, so that experts spend less time waiting.
-data Options { file: cli.File? }
+data Options {
+  file: cli.File?,
+  width: search.Width?,  // keep about N partial agendas at each step of the search
+}
 
-Options is cli.Cli { file as "FILE" }
+Options is cli.Cli { file as "FILE", width as "--width N" }
 
 table Trouble   | exit_code: u8 {
   impossible    | 1
   bad_input     | 2
   output_lost   | 3
+  not_found     | 4
   bad_selection | 5
 }
 
@@ -32,8 +37,15 @@ fn run(options: Options) {
     fail Failure { trouble: :bad_selection, message: "the old module's selection is wrong" }
   }
 
-  chosen = plan.make(selected) catch _ {
-    fail Failure { trouble: :impossible, message: "no agenda fits the experts' times" }
+  width = options.width else search.default_width(selected)
+  chosen = plan.make(selected, width) catch e {
+    fail match e {
+      :impossible => Failure { trouble: :impossible, message: "no agenda fits the experts' times" }
+      :not_found => Failure {
+        trouble: :not_found,
+        message: "no valid agenda was found, but there may be one: try a --width above {width}",
+      }
+    }
   }
 
   io.with_stdout(add => add(report.render(chosen))) catch e {

@@ -38,7 +38,7 @@ test "a pause is shown, and so is why the old agenda isn't valid" with scenarios
     Bo      09:00  09:10       0               0
     Cy      09:20  09:30       0               0
 
-    Waiting in this order: 10 minutes
+    Waiting in this order: 10 minutes (the least possible)
     Waiting sorted by topic: 0 minutes (#2 #1 #3)
     The order by topic isn't valid: Bo isn't available for #1.
 
@@ -52,6 +52,32 @@ test "a meeting with no valid agenda ends with 1" with scenarios {
   with_tool(() => {
     expect run_command("", input: awkward.replace("09:31", "09:30"))
       == CommandResult { exit_code: 1, stderr: "agenda: no agenda fits the experts' times\n" }
+  })
+}
+
+test "a search that was cut short doesn't claim to have found the least" with scenarios {
+  with_tool(() => {
+    expect run_command("styles.json --width 1").stdout.contains("(a larger --width may find less)")
+    expect run_command("styles.json --width 0").exit_code == 2
+  })
+}
+
+// #3 has to be second, after #2. A search of width 1 starts with #1, and then finds no way on.
+const tight = """
+  \{"start": "09:00", "end": "09:36",
+   "experts": [\{"name": "Ana", "from": "09:10", "until": "09:20"}],
+   "issues": [
+    \{"id": 1, "title": "A", "topic": "T", "minutes": 8, "experts": []},
+    \{"id": 2, "title": "B", "topic": "T", "minutes": 10, "experts": []},
+    \{"id": 3, "title": "C", "topic": "U", "minutes": 10, "experts": ["Ana"]},
+    \{"id": 4, "title": "D", "topic": "T", "minutes": 8, "experts": []}]}
+  """
+
+test "a search that was cut short doesn't call the meeting impossible" with scenarios {
+  stderr = "agenda: no valid agenda was found, but there may be one: try a --width above 1\n"
+  with_tool(() => {
+    expect run_command("--width 1", input: tight) == CommandResult { exit_code: 4, stderr }
+    expect run_command("", input: tight).stdout.contains("09:10-09:20  #3")
   })
 }
 

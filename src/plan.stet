@@ -3,12 +3,13 @@
 import ./agenda { Slot }
 import ./attendance
 import ./meeting { Meeting }
-import ./search
+import ./search { Width }
 
 pub type Plan {
   pub readonly meeting: Meeting,
   pub readonly slots: List<Slot>,
   pub readonly by_topic: List<Slot>,
+  pub readonly is_least: Bool,  // The search was complete, so no valid agenda has less waiting.
 }
   claim agenda.is_valid(@meeting, @slots)
   claim agenda.is_old_agenda(@meeting, @by_topic)
@@ -16,24 +17,25 @@ pub type Plan {
     attendance.waiting_of_all(@meeting, @slots) <= attendance.waiting_of_all(@meeting, @by_topic)
   }
 
-pub type NoPlan = impossible
+pub type NoPlan = impossible | not_found
 
-pub fn make(meeting: Meeting) -> Plan {
+pub fn make(meeting: Meeting, width: Width) -> Plan {
   claim if succeeds { result.meeting == meeting }
   claim if agenda.is_valid(meeting, agenda.by_topic(meeting)) { succeeds }
 
   by_topic = agenda.by_topic(meeting)
-  found = search.least_waiting(meeting)
+  search.Outcome { best: found, is_complete } = search.least_waiting(meeting, width)
   if found is some(slots) and agenda.find_fault(meeting, slots) is some(fault) {
     panic("the search's agenda isn't valid: {fault}")
   }
 
   // A tie goes to the old agenda, which keeps each topic together.
   if agenda.find_fault(meeting, by_topic) is none and not waits_less(meeting, found, by_topic) {
-    return Plan { meeting, slots: by_topic, by_topic }
+    return Plan { meeting, slots: by_topic, by_topic, is_least: is_complete }
   }
 
-  Plan { meeting, slots: found else fail NoPlan.impossible, by_topic }
+  slots = found else fail if is_complete { NoPlan.impossible } else { NoPlan.not_found }
+  Plan { meeting, slots, by_topic, is_least: is_complete }
 }
 
 fn waits_less(meeting: Meeting, found: List<Slot>?, by_topic: [Slot]) -> Bool {

@@ -67,6 +67,7 @@ pub fn Problem.can_come_next(self, at: Size, held: BitSet) -> Bool {
 pub data Outlook {
   present: BitSet,       // the experts who have joined, and are still needed
   last_arrival: Minute,  // the latest time before which some item that's left can't start
+  least_to_come: Int,    // The items that are left will add at least this much waiting.
   resume_by: Int,        // If the rest starts after this, some item will miss its deadline.
 }
 
@@ -86,5 +87,38 @@ pub fn Problem.outlook(self, held: BitSet) -> Outlook {
   }
 
   joined.retain_all(needed)
-  Outlook { present: joined, last_arrival, resume_by }
+  Outlook { present: joined, last_arrival, least_to_come: @least_to_come(held, joined), resume_by }
+}
+
+// Shares are counted in these parts of a minute, which divide evenly among up to ten experts.
+const parts_per_minute = 2520
+
+// A lower bound on the waiting that's still to come for the experts who are present.
+//
+// Split each item's time evenly among those of them whom it needs. Nobody can leave until their own
+// share and the shares of all who left earlier have passed, and that adds up to the least if the
+// smallest shares go first. Of an item that needs k of them, this sum counts (k + 1) / 2 times its
+// length for their own presence, which isn't waiting.
+fn Problem.least_to_come(self, held: BitSet, present: BitSet) -> Int {
+  var shares = List.filled(@expert_count, 0), busy = 0
+  for at, item in @items {
+    if held.has(at) { continue }
+    sharers = item.experts.count(expert => present.has(expert))
+    if sharers == 0 { continue }
+    length = item.minutes * parts_per_minute
+    busy += length * (sharers + 1) / 2
+    for expert in item.experts {
+      if present.has(expert) { shares[expert] += length / sharers }
+    }
+  }
+
+  shares.retain(share => share > 0)
+  shares.sort()
+  var elapsed = 0, stays = 0
+  for share in shares {
+    elapsed += share
+    stays += elapsed
+  }
+
+  max(stays - busy, 0).ceil_div(parts_per_minute)
 }

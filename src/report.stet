@@ -56,7 +56,9 @@ fn totals(plan: Plan) -> Text {
   waiting = attendance.total_waiting(plan.meeting, plan.slots)
   old_waiting = attendance.total_waiting(plan.meeting, plan.by_topic)
   old_order = plan.by_topic.map(slot => "#{slot.issue.id}").join(" ")
-  var text = "Waiting in this order: {minutes(waiting)}\n"
+  is_least = plan.is_least or waiting == 0
+  verdict = if is_least { "the least possible" } else { "a larger --width may find less" }
+  var text = "Waiting in this order: {minutes(waiting)} ({verdict})\n"
   text.add("Waiting sorted by topic: {minutes(old_waiting)} ({old_order})\n")
   if agenda.find_fault(plan.meeting, plan.by_topic) is some(fault) {
     text.add("The order by topic isn't valid: {printf.replace_control_chars("{fault}")}.\n")

@@ -4,7 +4,7 @@ import ./model
 import ./samples { expert, issue }
 
 fn starts(meeting: Meeting) -> List<(Int, Int)> {
-  slots = least_waiting(meeting) else panic("there's a valid agenda")
+  slots = least_waiting(meeting, 256).best else panic("there's a valid agenda")
   slots.map(slot => (Int(slot.issue.id), Int(slot.start)))
 }
 
@@ -28,7 +28,9 @@ test "a vote follows its discussion, even if it would cost less ahead of it" {
 
 // Returns the waiting of the agenda that was found, once it's known to be valid.
 fn found_waiting(meeting: Meeting) -> Int? {
-  slots = try least_waiting(meeting)
+  outcome = least_waiting(meeting, 256)
+  expect outcome.is_complete
+  slots = try outcome.best
   expect agenda.find_fault(meeting, slots) is none
   attendance.total_waiting(meeting, slots)
 }
@@ -45,4 +47,32 @@ test "it finds the least waiting of any order and any pauses, or that nothing is
 
   // The samples would show little if they were nearly all impossible, or all easy.
   expect impossible > 100 and with_waiting > 100
+}
+
+test "a narrow search gives a valid agenda, and calls itself complete only if it's the best" {
+  set_time_limit(120s)
+  var missed = 0
+  for seed in 0..400 {
+    meeting = model.random_meeting(u64(seed), issue_count: 7, most_spare: 1)
+    least = model.least_waiting(meeting)
+    for width in [1, 2, 16] {
+      outcome = least_waiting(meeting, width)
+      if outcome.best is some(slots) { expect agenda.find_fault(meeting, slots) is none }
+      if outcome.best.map(slots => attendance.total_waiting(meeting, slots)) != least {
+        expect not outcome.is_complete
+        missed += 1
+      }
+    }
+  }
+
+  expect missed > 10
+}
+
+// These meetings are too large for the model. The limit is as tight as it can be, so a lower bound
+// that was too high by one minute would drop the best agenda.
+test "the lower bound never drops the best agenda" (seed: u64) {
+  problem = Problem(model.random_meeting(seed, issue_count: 9, most_spare: 12))
+  best = run_pass(problem, 1_000_000, to_beat: none).best else return
+  least = best.partial.waiting
+  expect run_pass(problem, 1_000_000, to_beat: least + 1).best?.partial.waiting == least
 }
