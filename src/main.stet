@@ -40,6 +40,7 @@ fn run(options: Options) {
   width = options.width else search.default_width(selected)
   chosen = plan.make(selected, width) catch e {
     fail match e {
+      :overbooked(why) => Failure { trouble: :impossible, message: report.explain(why) }
       :impossible => Failure { trouble: :impossible, message: "no agenda fits the experts' times" }
       :not_found => Failure {
         trouble: :not_found,

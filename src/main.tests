@@ -48,9 +48,15 @@ test "a pause is shown, and so is why the old agenda isn't valid" with scenarios
   })
 }
 
-test "a meeting with no valid agenda ends with 1" with scenarios {
+test "a meeting with no valid agenda ends with 1, and names any issues that don't fit"
+    with scenarios {
+  stderr = "agenda: #3 can't start before 09:20 and must end by 09:29, but would take 10 minutes\n"
   with_tool(() => {
     expect run_command("", input: awkward.replace("09:31", "09:30"))
+      == CommandResult { exit_code: 1, stderr }
+
+    // There's enough time in all, but no issue fits before #3.
+    expect run_command("", input: tight.replace("09:10", "09:05").replace("09:20", "09:15"))
       == CommandResult { exit_code: 1, stderr: "agenda: no agenda fits the experts' times\n" }
   })
 }

@@ -3,6 +3,7 @@
 import ./agenda { Slot }
 import ./attendance
 import ./meeting { Meeting }
+import ./problem { Overbooking, Problem }
 import ./search { Width }
 
 pub type Plan {
@@ -17,20 +18,25 @@ pub type Plan {
     attendance.waiting_of_all(@meeting, @slots) <= attendance.waiting_of_all(@meeting, @by_topic)
   }
 
-pub type NoPlan = impossible | not_found
+pub type NoPlan = overbooked(Overbooking) | impossible | not_found
 
 pub fn make(meeting: Meeting, width: Width) -> Plan {
   claim if succeeds { result.meeting == meeting }
   claim if agenda.is_valid(meeting, agenda.by_topic(meeting)) { succeeds }
 
   by_topic = agenda.by_topic(meeting)
+  is_old_valid = agenda.find_fault(meeting, by_topic) is none
+  if not is_old_valid and Problem(meeting).find_overbooking() is some(overbooking) {
+    fail NoPlan.overbooked(overbooking)
+  }
+
   search.Outcome { best: found, is_complete } = search.least_waiting(meeting, width)
   if found is some(slots) and agenda.find_fault(meeting, slots) is some(fault) {
     panic("the search's agenda isn't valid: {fault}")
   }
 
   // A tie goes to the old agenda, which keeps each topic together.
-  if agenda.find_fault(meeting, by_topic) is none and not waits_less(meeting, found, by_topic) {
+  if is_old_valid and not waits_less(meeting, found, by_topic) {
     return Plan { meeting, slots: by_topic, by_topic, is_least: is_complete }
   }
 

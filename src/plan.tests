@@ -21,6 +21,6 @@ test "a plan has the model's least waiting, and is refused only if the model fin
   meeting = model.random_meeting(seed, issue_count: 4, most_spare: 5)
   match model.least_waiting(meeting) {
     some(least) => expect attendance.total_waiting(meeting, make(meeting, 256).slots) == least
-    none => expect make(meeting, 256) fails :impossible
+    none => expect make(meeting, 256) fails :impossible | :overbooked(_)
   }
 }

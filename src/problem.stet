@@ -1,10 +1,12 @@
 // A meeting in the form that the search reads, with positions in place of names and numbers.
 import bitset { BitSet }
+import ./backlog { Id }
 import ./clock { Length, Minute }
 import ./meeting { Meeting }
 
 // An issue, at the same position as in the meeting.
 pub data Item {
+  id: Id,
   minutes: Length,
   earliest_start: Minute,
   latest_end: Int,  // This leaves room for the issue's votes, so it can be before the day starts.
@@ -24,6 +26,7 @@ pub fn Problem.new(meeting: Meeting) -> Problem {
   var items = List<Item>()
   for issue in meeting.issues {
     var item = Item {
+      id: issue.id,
       minutes: issue.minutes,
       earliest_start: meeting.start,
       latest_end: meeting.end,
@@ -55,6 +58,31 @@ pub fn Problem.new(meeting: Meeting) -> Problem {
     expert_count: meeting.experts.size,
     by_deadline,
   }
+}
+
+// Issues that all have to be held between two times, and don't fit there.
+pub data Overbooking { issues: List<Id>, minutes: Int, from: Minute, until: Minute }
+
+// Most impossible meetings have one of these, which tells the chair what to change.
+pub fn Problem.find_overbooking(self) -> Overbooking? {
+  starts = Set.of(@items.map(item => item.earliest_start)).keys().sorted()
+  for from in reverse starts {
+    var issues = List<Id>(), minutes = 0
+    for at in @by_deadline {
+      item = @items[at]
+      if item.earliest_start < from { continue }
+      issues.push(item.id)
+      minutes += item.minutes
+
+      // If a vote pushed this before the day starts, that vote doesn't fit either, and is found.
+      until = Minute.of(item.latest_end) else continue
+      if from + minutes > until {
+        return Overbooking { issues: issues.sorted(), minutes, from, until }
+      }
+    }
+  }
+
+  none
 }
 
 pub fn Problem.can_come_next(self, at: Size, held: BitSet) -> Bool {

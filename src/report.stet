@@ -5,6 +5,7 @@ import ./agenda { Slot }
 import ./attendance
 import ./clock { Minute }
 import ./plan { Plan }
+import ./problem { Overbooking }
 
 pub fn render(plan: Plan) -> Text {
   if plan.slots.is_empty() { return "No issue was selected for this meeting.\n" }
@@ -65,6 +66,13 @@ fn totals(plan: Plan) -> Text {
   }
 
   text
+}
+
+pub fn explain(overbooking: Overbooking) -> Text {
+  Overbooking { issues, from, until, .. } = overbooking
+  names = issues.map(id => "#{id}").join(" ")
+  limits = "can't start before {clock.format(from)} and must end by {clock.format(until)}"
+  "{names} {limits}, but would take {minutes(overbooking.minutes)}"
 }
 
 fn span(start: Minute, end: Minute) -> Text { "{clock.format(start)}-{clock.format(end)}" }
