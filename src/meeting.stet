@@ -11,6 +11,26 @@ pub data Meeting { start: Minute, end: Minute, experts: List<Expert>, issues: Li
 pub data BadSelection {}
 
 pub fn select(backlog: Backlog) -> Meeting {
+  claim if succeeds {
+    result.start == backlog.start.minute and result.end == backlog.end.minute
+  }
+
+  // The issues are the ones that the old module chose, in its order and as the file gives them.
+  claim if succeeds {
+    any Legacy.agenda(_, _) returned chosen { result.issues.map(issue => issue.id) == chosen }
+  }
+
+  claim if succeeds {
+    every issue in result.issues { backlog.issues.has(issue) }
+  }
+
+  // An expert who was left out here would have their times ignored, and their waiting too.
+  claim if succeeds {
+    every expert in backlog.experts {
+      result.experts.has(expert) == any issue in result.issues { issue.experts.has(expert.name) }
+    }
+  }
+
   start = backlog.start.minute
   end = backlog.end.minute
   ids = Legacy.agenda(backlog.issues.map(issue => entry_for(issue)), end - start)
