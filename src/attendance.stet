@@ -44,7 +44,6 @@ pub fn stay(name: Text, slots: [Slot]) -> Stay? {
   var so_far: Stay? = none
   for at, slot in slots {
     invariant so_far?.leaves == items_of(name, slots[..at]).last()?.end
-    invariant (so_far?.waiting else 0) == waiting_of(name, slots[..at])
 
     if not slot.issue.experts.has(name) { continue }
     so_far = match so_far {

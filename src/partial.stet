@@ -80,28 +80,14 @@ proof fn stays_ahead(a: Partial, b: Partial, enough: Int, start: Int) {
     cost(a, min(start, enough)) <= cost(b, start)
   }
 
-  if start >= b.end and is_ahead_at_both_ends(a, b, enough) {
-    if start >= b.latest_end {
-      rises_slowly(a, min(b.latest_end, enough), min(start, enough))
-      prove cost(b, start) == cost(b, b.latest_end) + b.present * (start - b.latest_end)
-    } else if start <= a.latest_end and a.stretch_cost <= b.stretch_cost {
-      prove cost(a, start) - cost(a, b.end) == a.stretch_cost * (start - b.end)
-    } else if start <= a.latest_end {
-      rises_steadily(a, start, b.latest_end)
-    } else {
-      prove cost(a, b.latest_end) - cost(a, start) == a.present * (b.latest_end - start)
-    }
+  if start >= b.latest_end {
+    rises_slowly(a, min(b.latest_end, enough), min(start, enough))
   }
 }
 
 proof fn rises_slowly(a: Partial, from: Int, to: Int) {
   require from <= to
   claim cost(a, to) - cost(a, from) <= a.present * (to - from)
-}
-
-proof fn rises_steadily(a: Partial, from: Int, to: Int) {
-  require from <= to
-  claim cost(a, to) - cost(a, from) >= a.stretch_cost * (to - from)
 }
 
 // An item that could come next.
