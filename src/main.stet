@@ -55,6 +55,10 @@ fn run(options: Options) {
 }
 
 fn main() -> u8 {
+  // A script can't mistake a refusal for an agenda.
+  claim if run failed _ { result != 0 }
+  claim if meeting.select failed _ { result == 5 }
+
   options = cli.read<Options>("agenda") catch e { return cli.report(e) }
   run(options) catch failure {
     return io.report(failure.trouble.exit_code, "agenda: {system.unquoted_line(failure.message)}")

@@ -1,5 +1,6 @@
 // These tests run the real main, and the real Go module, on a simulated machine.
 import server/scenarios { CommandResult, run_command, start_command }
+import ./legacy { Legacy }
 
 const styles: Str = embed "../examples/styles.json"
 const styles_agenda: Str = embed "../examples/styles.txt"
@@ -115,5 +116,13 @@ test "a reader that goes away ends the tool with 141" with scenarios {
     process = start_command("styles.json")
     process.close_output()
     expect process.wait_for_exit(1m) == 141
+  })
+}
+
+test "a wrong selection by the old module ends with 5, and prints no agenda" with scenarios {
+  stderr = "agenda: the old module's selection is wrong\n"
+  with_tool(() => {
+    Legacy.agenda.answer_next([11, 20])  // #20 is done.
+    expect run_command("styles.json") == CommandResult { exit_code: 5, stderr }
   })
 }
