@@ -83,3 +83,55 @@ pub fn random_meeting(seed: u64, issue_count: Int, most_spare: Int) -> Meeting {
   needed = experts.filter(person => issues.any(it => it.experts.has(person.name)))
   Meeting { start, end, experts: needed, issues }
 }
+
+// The same answer for meetings that have too many orders to try. For each set of issues, it works
+// out the least waiting with which they can be held by each minute. Nothing else is ever dropped.
+pub fn least_waiting_by_table(meeting: Meeting) -> Int? {
+  issues = meeting.issues
+  length = meeting.end - meeting.start
+  everything = (1 << issues.size) - 1
+  needs = meeting.experts.map(person => bits_where(issues, it => it.experts.has(person.name)))
+  discussions = issues.map(vote => bits_where(issues, it => vote.vote_on == it.id))
+  is_possible = issues.map(it => {
+    List.filled_by(length + 1, now => {
+      now + it.minutes <= length and can_attend(meeting, it, meeting.start + now)
+    })
+  })
+
+  var least = List.filled_by(everything + 1, _ => List<Int?>.filled(length + 1, none))
+  least[0][0] = 0
+  for held in 0..=everything {
+    staying = needs.filter(own => (own & held) != 0 and (own & ~held) != 0)
+    for now in 0..length {
+      so_far = least[held][now] else continue
+      lower(edit least[held][now + 1], so_far + staying.size)
+      for at, next in issues {
+        bit = 1 << at
+        if (held & bit) != 0 or (discussions[at] & ~held) != 0 or not is_possible[at][now] {
+          continue
+        }
+
+        idle = staying.count(own => (own & bit) == 0)
+        lower(edit least[held | bit][now + next.minutes], so_far + idle * next.minutes)
+      }
+    }
+  }
+
+  least[everything][length]
+}
+
+fn bits_where(issues: [Issue], is_wanted: fn(Issue) -> Bool) -> Int {
+  var bits = 0
+  for at, it in issues {
+    if is_wanted(it) { bits |= 1 << at }
+  }
+
+  bits
+}
+
+fn lower(edit least: Int?, to: Int) { least = min(least else to, to) }
+
+test "the two models agree" (seed: u64) {
+  meeting = random_meeting(seed, issue_count: 5, most_spare: 5)
+  expect least_waiting_by_table(meeting) == least_waiting(meeting)
+}

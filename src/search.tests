@@ -27,8 +27,8 @@ test "a vote follows its discussion, even if it would cost less ahead of it" {
 }
 
 // Returns the waiting of the agenda that was found, once it's known to be valid.
-fn found_waiting(meeting: Meeting) -> Int? {
-  outcome = least_waiting(meeting, 256)
+fn found_waiting(meeting: Meeting, width: Width = 256) -> Int? {
+  outcome = least_waiting(meeting, width)
   expect outcome.is_complete
   slots = try outcome.best
   expect agenda.find_fault(meeting, slots) is none
@@ -75,4 +75,17 @@ test "the lower bound never drops the best agenda" (seed: u64) {
   best = run_pass(problem, 1_000_000, to_beat: none).best else return
   least = best.partial.waiting
   expect run_pass(problem, 1_000_000, to_beat: least + 1).best?.partial.waiting == least
+}
+
+test "it finds the least waiting in meetings of an ordinary size" {
+  set_time_limit(120s)
+  var impossible = 0, with_waiting = 0
+  for seed in 0..210 {
+    meeting = model.random_meeting(u64(seed), issue_count: 8 + seed % 7, most_spare: 25)
+    least = model.least_waiting_by_table(meeting)
+    expect found_waiting(meeting, default_width(meeting)) == least
+    if least is none { impossible += 1 } else if least != 0 { with_waiting += 1 }
+  }
+
+  expect impossible > 20 and with_waiting > 60
 }
