@@ -53,6 +53,19 @@ spec fn votes_after_discussions(slots: [Slot]) -> Bool {
   }
 }
 
+pub spec fn is_impossible(meeting: Meeting) -> Bool {
+  every slots: List<Slot> { not is_valid(meeting, slots) }
+}
+
+pub proof fn has_one_slot_for_each_issue(meeting: Meeting, slots: [Slot]) {
+  require is_valid(meeting, slots)
+  claim every issue in meeting.issues {
+    any slot in slots { slot.issue == issue }
+  }
+
+  claim slots.all_distinct(slot => slot.issue.id)
+}
+
 pub type Fault =
   | wrong_issues
   | wrong_times

@@ -5,7 +5,10 @@ import ./legacy { Entry, Legacy }
 
 // The issues are in the old order, by topic.
 pub data Meeting { start: Minute, end: Minute, experts: List<Expert>, issues: List<Issue> }
-  where start + issues.sum(issue => issue.minutes) <= end
+  where start + issues.sum(issue => issue.minutes) <= end,
+    every at, issue in issues {
+      every earlier in 0..at { issues[earlier].id != issue.id }
+    }
 
 // The old module's answer isn't a set of issues that the meeting could take up.
 pub data BadSelection {}

@@ -2,8 +2,9 @@
 // and the claims say that no Plan can skip the check.
 import ./agenda { Slot }
 import ./attendance
+import ./limits { Overbooking }
 import ./meeting { Meeting }
-import ./problem { Overbooking, Problem }
+import ./problem { Problem }
 import ./search { Width }
 
 pub type Plan {
@@ -23,10 +24,17 @@ pub type NoPlan = overbooked(Overbooking) | impossible | not_found
 pub fn make(meeting: Meeting, width: Width) -> Plan {
   claim if succeeds { result.meeting == meeting }
   claim if agenda.is_valid(meeting, agenda.by_topic(meeting)) { succeeds }
+  claim if fails NoPlan.overbooked(why) {
+    limits.is_overbooked(meeting, why) and agenda.is_impossible(meeting)
+  }
 
   by_topic = agenda.by_topic(meeting)
   is_old_valid = agenda.find_fault(meeting, by_topic) is none
   if not is_old_valid and Problem(meeting).find_overbooking() is some(overbooking) {
+    prove every slots: List<Slot> { not agenda.is_valid(meeting, slots) } by {
+      limits.overbooked_has_no_agenda(meeting, overbooking, slots)
+    }
+
     fail NoPlan.overbooked(overbooking)
   }
 

@@ -1,7 +1,8 @@
 // A meeting in the form that the search reads, with positions in place of names and numbers.
 import bitset { BitSet }
-import ./backlog { Id }
+import ./backlog { Expert, Id, Issue }
 import ./clock { Length, Minute }
+import ./limits { Overbooking }
 import ./meeting { Meeting }
 
 // An issue, at the same position as in the meeting.
@@ -15,70 +16,140 @@ pub data Item {
 }
 
 pub type Problem {
+  pub readonly meeting: ProofOnly<Meeting>,
   pub readonly start: Minute,
   pub readonly items: List<Item>,
   end: Minute,
   expert_count: Size,
   by_deadline: List<Size>,
 }
+  claim @start == @meeting.start and @end == @meeting.end
+  claim @expert_count == @meeting.experts.size and @items.size == @meeting.issues.size
+  claim every at, item in @items { stands_for(item, @meeting.issues[at], @meeting) }
+  claim is_by_deadline(@by_deadline, @items)
+
+// The item asks for nothing that the issue doesn't, and has all of its experts.
+pub spec fn stands_for(item: Item, issue: Issue, meeting: Meeting) -> Bool {
+  item.id == issue.id
+    and item.minutes == issue.minutes
+    and limits.cannot_start_before(meeting, issue, item.earliest_start)
+    and limits.must_end_by(meeting, issue, item.latest_end)
+    and are_experts_of(item.experts, issue, meeting.experts)
+    and (item.discussion is not some(at)
+      or (at < meeting.issues.size and issue.vote_on == meeting.issues[at].id))
+}
+
+spec fn are_experts_of(positions: [Size], issue: Issue, experts: [Expert]) -> Bool {
+  positions.all_distinct(at => at)
+    and (every at in positions { at < experts.size })
+    and (every at, expert in experts { positions.has(at) == issue.experts.has(expert.name) })
+}
+
+spec fn is_by_deadline(order: [Size], items: [Item]) -> Bool {
+  order.all_distinct(at => at)
+    and (every at in order { at < items.size })
+    and (every at in 0..items.size { order.has(at) })
+    and every later in 0..order.size {
+      every earlier in 0..later {
+        items[order[earlier]].latest_end <= items[order[later]].latest_end
+      }
+    }
+}
 
 pub fn Problem.new(meeting: Meeting) -> Problem {
+  claim result.meeting == meeting
+
   var items = List<Item>()
-  for issue in meeting.issues {
-    var item = Item {
-      id: issue.id,
-      minutes: issue.minutes,
-      earliest_start: meeting.start,
-      latest_end: meeting.end,
-      experts: [],
-      discussion: meeting.issues.find_where(other => issue.vote_on == other.id),
-    }
-
-    for at, expert in meeting.experts {
-      if not issue.experts.has(expert.name) { continue }
-      item.experts.push(at)
-      item.earliest_start = max(item.earliest_start, expert.from.minute)
-      item.latest_end = min(item.latest_end, expert.until.minute)
-    }
-
-    items.push(item)
-  }
-
-  for at in 0..items.size {
-    discussion = items[at].discussion else continue
-    latest_vote = items[at].latest_end - items[at].minutes
-    items[discussion].latest_end = min(items[discussion].latest_end, latest_vote)
-  }
-
-  by_deadline = List.filled_by(items.size, at => Size(at)).sorted_by(at => items[at].latest_end)
+  for issue in meeting.issues { items.push(item_for(issue, meeting)) }
   Problem {
+    meeting: proof_only(meeting),
     start: meeting.start,
+    by_deadline: by_deadline(items),
     items,
     end: meeting.end,
     expert_count: meeting.experts.size,
-    by_deadline,
   }
 }
 
-// Issues that all have to be held between two times, and don't fit there.
-pub data Overbooking { issues: List<Id>, minutes: Int, from: Minute, until: Minute }
+fn item_for(issue: Issue, meeting: Meeting) -> Item {
+  claim stands_for(result, issue, meeting)
+
+  var experts = List<Size>(), earliest_start = meeting.start
+  for at, expert in meeting.experts {
+    invariant are_experts_of(experts, issue, meeting.experts[..at])
+    invariant limits.cannot_start_before(meeting, issue, earliest_start)
+
+    if not issue.experts.has(expert.name) { continue }
+    experts.push(at)
+    earliest_start = max(earliest_start, expert.from.minute)
+  }
+
+  var latest_end = Int(first_departure(issue, meeting))
+  for vote in meeting.issues {
+    invariant limits.must_end_by(meeting, issue, latest_end)
+
+    if vote.vote_on != issue.id { continue }
+    latest_end = min(latest_end, first_departure(vote, meeting) - vote.minutes)
+  }
+
+  discussion = meeting.issues.find_where(other => issue.vote_on == other.id)
+  Item { id: issue.id, minutes: issue.minutes, earliest_start, latest_end, experts, discussion }
+}
+
+fn first_departure(issue: Issue, meeting: Meeting) -> Minute {
+  claim limits.cannot_run_past(meeting, issue, result)
+
+  var first = meeting.end
+  for expert in meeting.experts {
+    invariant limits.cannot_run_past(meeting, issue, first)
+
+    if issue.experts.has(expert.name) { first = min(first, expert.until.minute) }
+  }
+
+  first
+}
+
+fn by_deadline(items: [Item]) -> List<Size> {
+  claim is_by_deadline(result, items)
+
+  List.filled_by(items.size, at => Size(at)).sorted_by(at => items[at].latest_end)
+}
 
 // Most impossible meetings have one of these, which tells the chair what to change.
 pub fn Problem.find_overbooking(self) -> Overbooking? {
+  claim if result is some(why) { limits.is_overbooked(@meeting, why) }
+
   starts = Set.of(@items.map(item => item.earliest_start)).keys().sorted()
   for from in reverse starts {
-    var issues = List<Id>(), minutes = 0
-    for at in @by_deadline {
-      item = @items[at]
-      if item.earliest_start < from { continue }
-      issues.push(item.id)
-      minutes += item.minutes
+    if @overbooking_from(from) is some(why) { return why }
+  }
 
-      // If a vote pushed this before the day starts, that vote doesn't fit either, and is found.
-      until = Minute.of(item.latest_end) else continue
-      if from + minutes > until {
-        return Overbooking { issues: issues.sorted(), minutes, from, until }
+  none
+}
+
+fn Problem.overbooking_from(self, from: Minute) -> Overbooking? {
+  claim if result is some(why) { limits.is_overbooked(@meeting, why) }
+
+  var issues = List<Id>(), minutes = 0
+  for done, at in @by_deadline {
+    invariant issues.all_distinct(id => id)
+    invariant minutes == issues.sum(id => limits.minutes_of(@meeting, id))
+    invariant every id in issues {
+      any earlier in @by_deadline[..done] {
+        @items[earlier].id == id and @items[earlier].earliest_start >= from
       }
+    }
+
+    item = @items[at]
+    if item.earliest_start < from { continue }
+    issues.push(item.id)
+    minutes += item.minutes
+
+    // If a vote pushed this before the day starts, that vote doesn't fit either, and is found.
+    until = Minute.of(item.latest_end) else continue
+    if from + minutes > until {
+      prove every id in issues { limits.is_confined(@meeting, id, from, until) }
+      return Overbooking { issues: issues.sorted(), minutes, from, until }
     }
   }
 

@@ -1,4 +1,3 @@
-import ./backlog { Expert, Issue }
 import ./model
 import ./samples { expert, issue }
 
@@ -29,4 +28,35 @@ test "a discussion has to leave room for its vote, even at the start of the day"
 test "a meeting that has a valid agenda is never called overbooked" (seed: u64) {
   meeting = model.random_meeting(seed, issue_count: 4, most_spare: 5)
   if Problem(meeting).find_overbooking() is not none { expect model.least_waiting(meeting) is none }
+}
+
+fn window(meeting: Meeting, held: Issue) -> (Int, Int) {
+  needed = meeting.experts.filter(person => held.experts.has(person.name))
+  from = needed.map(person => Int(person.from.minute)) + [meeting.start]
+  until = needed.map(person => Int(person.until.minute)) + [meeting.end]
+  for_votes = meeting.issues
+    .filter(it => it.vote_on == held.id)
+    .map(vote => window(meeting, vote).1 - vote.minutes)
+  (
+    from.max() else panic("it has the start"),
+    (until + for_votes).min() else panic("it has the end"),
+  )
+}
+
+// What a refusal says is proved. This shows that it isn't kept back.
+test "issues are named whenever some don't fit between two times" {
+  var refusals = 0
+  for seed in 0..600 {
+    meeting = model.random_meeting(u64(seed), issue_count: 1 + seed % 20, most_spare: 5)
+    windows = meeting.issues.map(it => (window(meeting, it), it.minutes))
+    is_crowded = windows.any((((from, _), _)) => windows.any((((_, until), _)) => {
+      inside = windows.filter(it => from <= it.0.0 and it.0.1 <= until)
+      not inside.is_empty() and from + inside.sum(it => it.1) > until
+    }))
+
+    expect (Problem(meeting).find_overbooking() is not none) == is_crowded
+    if is_crowded { refusals += 1 }
+  }
+
+  expect 100 < refusals < 500
 }

@@ -4,8 +4,8 @@ import unicode
 import ./agenda { Slot }
 import ./attendance
 import ./clock { Minute }
+import ./limits { Overbooking }
 import ./plan { Plan }
-import ./problem { Overbooking }
 
 pub fn render(plan: Plan) -> Text {
   if plan.slots.is_empty() { return "No issue was selected for this meeting.\n" }

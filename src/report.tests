@@ -31,6 +31,11 @@ test "no name, title or topic can send control codes to the terminal, or start a
     == "The order by topic isn't valid: A\u{fffd}B isn't available for #1."
 }
 
+test "a refusal names each issue, both times and the minutes" {
+  expect explain(Overbooking { issues: [3, 12], minutes: 25, from: 550, until: 570 })
+    == "#3 #12 can't start before 09:10 and must end by 09:30, but would take 25 minutes"
+}
+
 // The tests below work out what each line should say, a minute at a time.
 
 fn drawn_plan(seed: Int, width: Int) -> Plan? {
