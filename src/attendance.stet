@@ -66,3 +66,38 @@ pub fn total_waiting(meeting: Meeting, slots: [Slot]) -> Int {
   for expert in meeting.experts { total += (stay(expert.name, slots)?.waiting else 0) }
   total
 }
+
+// The expert has had an item among the first `done`, and has another to come.
+pub spec fn stays_on(name: Text, slots: [Slot], done: Int) -> Bool {
+  require 0 <= done <= slots.size
+
+  (any at in 0..done { slots[at].issue.experts.has(name) })
+    and (any at in done..slots.size { slots[at].issue.experts.has(name) })
+}
+
+// How long the expert has waited, once `done` items are over.
+pub spec fn waited(name: Text, slots: [Slot], done: Int) -> Int {
+  claim if done == 0 { result == 0 }
+  claim if done == slots.size { result == waiting_of(name, slots) }
+
+  if done < 0 or done > slots.size { return 0 }
+  own = items_of(name, slots[..done])
+  last = own.last() else return 0
+  gaps(own) + if stays_on(name, slots, done) { slots[done - 1].end - last.end } else { 0 }
+}
+
+pub proof fn waits_through_one_slot(name: Text, slots: [Slot], done: Int, now: Int) {
+  require 0 <= done < slots.size, done == 0 or now == slots[done - 1].end
+
+  spec slot = slots[done]
+  spec is_idle = stays_on(name, slots, done + 1) and not slot.issue.experts.has(name)
+  claim waited(name, slots, done + 1)
+    == waited(name, slots, done)
+      + (if stays_on(name, slots, done) { slot.start - now } else { 0 })
+      + (if is_idle { slot.end - slot.start } else { 0 })
+
+  own = items_of(name, slots[..done])
+  prove items_of(name, slots[..done + 1])
+    == if slot.issue.experts.has(name) { own + [slot] } else { own }
+  prove (own.size > 0) == any at in 0..done { slots[at].issue.experts.has(name) }
+}

@@ -15,12 +15,16 @@ pub data Item {
   discussion: Size?,  // for a vote whose discussion is at this meeting
 }
 
+pub spec fn Item.needs(self, expert: Int) -> Bool {
+  any at in @experts { at == expert }
+}
+
 pub type Problem {
   pub readonly meeting: ProofOnly<Meeting>,
   pub readonly start: Minute,
+  pub readonly end: Minute,
   pub readonly items: List<Item>,
-  end: Minute,
-  expert_count: Size,
+  pub readonly expert_count: Size,
   by_deadline: List<Size>,
 }
   claim @start == @meeting.start and @end == @meeting.end

@@ -1,4 +1,4 @@
-// A lemma that the proofs about the search share.
+// Lemmas about sums, for the proofs about the search.
 
 // Adding up over some of a list's keys is the same as skipping the others.
 pub proof fn sum_of_some<T: Exact>(
@@ -27,4 +27,25 @@ pub proof fn sum_of_some<T: Exact>(
       )
     }
   }
+}
+
+// If some terms rise by one amount and some by another, the sum rises by each that many times.
+pub proof fn sum_of_two_rises(
+  xs: [Int],
+  before: fn(Int) -> Int,
+  after: fn(Int) -> Int,
+  has_first: fn(Int) -> Bool,
+  first: Int,
+  has_second: fn(Int) -> Bool,
+  second: Int,
+) {
+  require every x in xs {
+    after(x)
+      == before(x)
+        + (if has_first(x) { first } else { 0 })
+        + (if has_second(x) { second } else { 0 })
+  }
+
+  claim xs.sum(after)
+    == xs.sum(before) + xs.count(has_first) * first + xs.count(has_second) * second
 }

@@ -1,0 +1,103 @@
+// An agenda in the search's terms, for proofs. Every valid agenda is a course with the same
+// waiting, so what the search shows about all courses is true of all valid agendas.
+import ./agenda { Slot }
+import ./attendance
+import ./meeting { Meeting }
+import ./problem { Item, Problem }
+import ./limits
+import ./sums
+
+part proofs/course
+
+// An item, with its position in the problem and the time when it's held.
+pub spec data Turn { at: Int, item: Item, start: Int }
+
+pub spec fn Turn.end(self) -> Int { @start + @item.minutes }
+
+// A meeting that's under way: the time, everyone's waiting so far, and how the rest will go.
+pub spec data Course { now: Int, waiting: Int, left: List<Turn> }
+
+pub spec fn is_left(at: Int, left: [Turn]) -> Bool {
+  any turn in left { turn.at == at }
+}
+
+// These turns can be taken in this order, from `now` on.
+pub spec fn can_follow(problem: Problem, now: Int, left: [Turn]) -> Bool {
+  now <= problem.end
+    and (every turn in left { now <= turn.start and is_on_time(problem, turn) })
+    and every later in 0..left.size {
+      every earlier in 0..later { can_precede(left[earlier], left[later]) }
+    }
+}
+
+pub spec fn is_on_time(problem: Problem, turn: Turn) -> Bool {
+  0 <= turn.at < problem.items.size
+    and problem.items[turn.at] == turn.item
+    and turn.item.discussion != turn.at
+    and turn.item.earliest_start <= turn.start
+    and turn.end() <= min(turn.item.latest_end, problem.end)
+}
+
+spec fn can_precede(earlier: Turn, later: Turn) -> Bool {
+  earlier.at != later.at and earlier.end() <= later.start and earlier.item.discussion != later.at
+}
+
+pub spec fn is_needed(expert: Int, left: [Turn]) -> Bool {
+  any turn in left { turn.item.needs(expert) }
+}
+
+pub spec fn has_joined(problem: Problem, expert: Int, left: [Turn]) -> Bool {
+  any at in 0..problem.items.size { not is_left(at, left) and problem.items[at].needs(expert) }
+}
+
+pub spec fn is_present(problem: Problem, expert: Int, left: [Turn]) -> Bool {
+  has_joined(problem, expert, left) and is_needed(expert, left)
+}
+
+// How many experts would wait through a pause, with these turns left.
+pub spec fn present_count(problem: Problem, left: [Turn]) -> Int {
+  range_list(0, problem.expert_count).count(expert => is_present(problem, expert, left))
+}
+
+// How many experts wait through an item, with these turns left after it.
+pub spec fn idle_count(problem: Problem, item: Item, later: [Turn]) -> Int {
+  range_list(0, problem.expert_count).count(expert => {
+    is_present(problem, expert, later) and not item.needs(expert)
+  })
+}
+
+// The waiting from `now` until the end of the first turn that's left.
+pub spec fn next_waiting(problem: Problem, now: Int, left: [Turn]) -> Int {
+  require left.size > 0
+
+  present_count(problem, left) * (left[0].start - now)
+    + idle_count(problem, left[0].item, left[1..]) * left[0].item.minutes
+}
+
+pub spec fn waiting_to_come(problem: Problem, now: Int, left: [Turn]) -> Int {
+  if left.size == 0 { return 0 }
+  next_waiting(problem, now, left) + waiting_to_come(problem, left[0].end(), left[1..])
+}
+
+pub spec fn Course.total(self, problem: Problem) -> Int {
+  @waiting + waiting_to_come(problem, @now, @left)
+}
+
+// The course hasn't begun, and has every item.
+pub spec fn Course.is_whole(self, problem: Problem) -> Bool {
+  @now == problem.start
+    and @waiting == 0
+    and @left.size == problem.items.size
+    and (every at in 0..problem.items.size { is_left(at, @left) })
+    and can_follow(problem, @now, @left)
+}
+
+pub spec fn of_agenda(problem: Problem, slots: [Slot]) -> Course {
+  require agenda.is_valid(problem.meeting, slots)
+  claim result.is_whole(problem) by { turns_are_whole(problem, slots) }
+  claim result.total(problem) == attendance.waiting_of_all(problem.meeting, slots) by {
+    turns_wait_the_same(problem, slots)
+  }
+
+  Course { now: problem.start, waiting: 0, left: turns_of(problem, slots) }
+}
