@@ -23,21 +23,20 @@ pub fn Partial.waiting_until(self, start: Minute) -> Int {
   @waiting + @stretch_cost * (stretched - @end) + @present * (start - stretched)
 }
 
+// Whether this is as good as a real agenda of the same issues, which has `waiting` at `now`. It can
+// go on with no more waiting, either then or at an earlier time when everyone has arrived.
+pub spec fn Partial.matches(self, now: Int, waiting: Int, last_arrival: Int) -> Bool {
+  claim if result { @waiting <= waiting }
+
+  @end <= now and cost(self, min(now, max(@end, last_arrival))) <= waiting
+}
+
 // Compares two partial agendas that have held the same issues. From `last_arrival` on, no issue
 // that's left is held up by an expert who hasn't arrived, so there's no need to pause past it.
 pub fn Partial.beats(self, other: Partial, last_arrival: Minute) -> Bool {
   require @present == other.present
   require other.latest_end <= max(other.end, last_arrival)
-
-  // Whenever the loser could start its next item, the winner can start it with no more waiting,
-  // either then or at an earlier time when everyone has arrived.
-  claim if result {
-    @end <= other.end and every start: Minute {
-      if start >= other.end {
-        cost(self, min(start, max(@end, last_arrival))) <= cost(other, start)
-      }
-    }
-  }
+  claim if result { @outdoes(other, last_arrival) }
 
   if @end > other.end { return false }
   enough = max(@end, last_arrival)
@@ -51,6 +50,31 @@ pub fn Partial.beats(self, other: Partial, last_arrival: Minute) -> Bool {
 
   @waiting_until(min(other.end, enough)) <= other.waiting
     and @waiting_until(min(other.latest_end, enough)) <= other.waiting_until(other.latest_end)
+}
+
+// Nothing is lost by dropping a partial agenda that another beats.
+pub proof fn winner_matches_too(
+  winner: Partial,
+  loser: Partial,
+  last_arrival: Minute,
+  now: Int,
+  waiting: Int,
+) {
+  require winner.outdoes(loser, last_arrival), loser.matches(now, waiting, last_arrival)
+  claim winner.matches(now, waiting, last_arrival)
+
+  start = Minute(min(now, max(loser.end, last_arrival)))
+  prove cost(winner, min(start, max(winner.end, last_arrival))) <= cost(loser, start)
+}
+
+// Whenever the loser could start its next item, the winner can start it with no more waiting,
+// either then or at an earlier time when everyone has arrived.
+pub spec fn Partial.outdoes(self, loser: Partial, last_arrival: Int) -> Bool {
+  @end <= loser.end and every start: Minute {
+    if start >= loser.end {
+      cost(self, min(start, max(@end, last_arrival))) <= cost(loser, start)
+    }
+  }
 }
 
 // `waiting_until`, for any time.
@@ -100,22 +124,83 @@ pub data Next {
   last_arrival: Minute,  // for the issues that are left after it
 }
 
-// Passes `offer` each way to add an item: by stretching the earlier pause, and by a new one.
-pub fn Partial.extend(self, next: Next, offer: fn(Partial)) {
+// The two ways to add an item: by stretching the earlier pause, and by a new one.
+pub fn Partial.extend(self, next: Next) -> [Partial?; 2] {
+  claim every way in result {
+    if way is some(longer) { longer.present == next.present }
+  }
+
+  claim are_all_ways(self, next, result)
+
   first = max(@end, next.earliest_start)
   last = next.latest_end - next.minutes
-  if first > last { return }
+  var ways: [Partial?; 2] = [none, none]
+  if first > last { return ways }
   if first < @latest_end {
-    offer(@followed_by(next, first, min(last, @latest_end), @stretch_cost))
+    ways[0] = @followed_by(next, first, min(last, @latest_end), @stretch_cost)
   }
 
   if last >= @latest_end {
-    offer(@followed_by(next, max(first, @latest_end), last, @present))
+    ways[1] = @followed_by(next, max(first, @latest_end), last, @present)
+  }
+
+  ways
+}
+
+// Whenever the item starts, one of the ways matches that.
+pub spec fn are_all_ways(before: Partial, next: Next, ways: [Partial?]) -> Bool {
+  every start in max(before.end, next.earliest_start)..=next.latest_end - next.minutes {
+    any way in ways {
+      way is some(longer) and matches_start(before, next, start, longer)
+    }
+  }
+}
+
+spec fn matches_start(before: Partial, next: Next, start: Int, longer: Partial) -> Bool {
+  waiting = cost(before, start) + next.idle * next.minutes
+  longer.matches(start + next.minutes, waiting, next.last_arrival)
+}
+
+// If a partial agenda matches a real one, then one of its ways matches that after the next item.
+pub proof fn one_way_matches(
+  before: Partial,
+  last_arrival: Int,
+  now: Int,
+  waiting: Int,
+  next: Next,
+  start: Int,
+  ways: [Partial?],
+) {
+  require before.matches(now, waiting, last_arrival), are_all_ways(before, next, ways)
+  require max(now, next.earliest_start) <= start <= next.latest_end - next.minutes
+  require max(next.earliest_start, next.last_arrival) <= last_arrival
+
+  spec later_waiting = waiting + before.present * (start - now) + next.idle * next.minutes
+  claim any way in ways {
+    way is some(longer) and longer.matches(start + next.minutes, later_waiting, next.last_arrival)
+  }
+
+  enough = max(before.end, last_arrival)
+  own_start = min(start, enough)
+  rises_slowly(before, min(now, enough), own_start)
+  prove before.present * (own_start - min(now, enough)) <= before.present * (start - now)
+  prove cost(before, own_start) + next.idle * next.minutes <= later_waiting
+  prove any way in ways {
+    way is some(longer) and matches_start(before, next, own_start, longer)
   }
 }
 
 // Adds an item that starts from `first` to `last`, where each minute's delay costs `delay_cost`.
 fn Partial.followed_by(self, next: Next, first: Minute, last: Minute, delay_cost: Size) -> Partial {
+  proved require if first < @latest_end {
+    last <= @latest_end and delay_cost == @stretch_cost
+  } else {
+    delay_cost == @present
+  }
+
+  claim result.present == next.present
+  claim every start in first..=last { matches_start(self, next, start, result) }
+
   end = first + next.minutes
   waiting = @waiting_until(first) + next.idle * next.minutes
   latest_end = min(last + next.minutes, next.last_arrival)

@@ -32,9 +32,7 @@ test "a pause that stretches has to be beaten at both of its ends" {
 
 fn extensions(earliest_start: Minute, latest_end: Minute) -> List<Partial> {
   next = Next { minutes: 5, earliest_start, latest_end, idle: 2, present: 4, last_arrival: 50 }
-  var offered = List<Partial>()
-  stretchy().extend(next, longer => offered.push(longer))
-  offered
+  stretchy().extend(next).filter_map(way => way)
 }
 
 test "an item follows at once or after a new pause, within its own times" {

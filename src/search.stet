@@ -112,11 +112,12 @@ fn next_layer(problem: Problem, layer: [Rivals], to_beat: Int?) -> List<Rivals> 
       edit target = longer[position]
       next = next_item(problem.items[at], target.outlook)
       for draft in drafts {
-        draft.partial.extend(next, partial => {
+        for way in draft.partial.extend(next) {
+          partial = way else continue
           least = partial.waiting + target.outlook.least_to_come
-          if to_beat is some(limit) and least >= limit { return }
+          if to_beat is some(limit) and least >= limit { continue }
           target.offer(partial, at, draft)
-        })
+        }
       }
     }
   }
