@@ -2,8 +2,12 @@
 import bitset { BitSet }
 import ./backlog { Expert, Id, Issue }
 import ./clock { Length, Minute }
+import ./course { Course, Turn }
 import ./limits { Overbooking }
 import ./meeting { Meeting }
+import ./sums
+
+part proofs/outlook
 
 // An issue, at the same position as in the meeting.
 pub data Item {
@@ -168,29 +172,99 @@ pub fn Problem.can_come_next(self, at: Size, held: BitSet) -> Bool {
 
 // What follows from the set of items that have been held, in whatever order.
 pub data Outlook {
-  present: BitSet,       // the experts who have joined, and are still needed
+  present: BitSet,  // the experts who have joined, and are still needed
+  present_count: Size,
   last_arrival: Minute,  // the latest time before which some item that's left can't start
   least_to_come: Int,    // The items that are left will add at least this much waiting.
   resume_by: Int,        // If the rest starts after this, some item will miss its deadline.
 }
 
+// The turns are a way to hold just the items that haven't been held, from `now` on.
+pub spec fn Problem.can_finish(self, held: BitSet, now: Int, left: [Turn]) -> Bool {
+  course.can_follow(self, now, left)
+    and every at in 0..@items.size { held.has(at) != course.is_left(at, left) }
+}
+
+// The outlook is true of every way to finish the meeting.
+pub spec fn Problem.has_outlook(self, held: BitSet, outlook: Outlook) -> Bool {
+  opaque
+  every rest: Course {
+    if @can_finish(held, rest.now, rest.left) { @foresees(outlook, rest.now, rest.left) }
+  }
+}
+
+pub spec fn Problem.foresees(self, outlook: Outlook, now: Int, left: [Turn]) -> Bool {
+  (every expert in 0..@expert_count {
+    outlook.present.has(expert) == course.is_present(self, expert, left)
+  })
+    and outlook.present_count == course.present_count(self, left)
+    and is_last_arrival(outlook.last_arrival, @start, left)
+    and now <= outlook.resume_by
+}
+
+pub spec fn is_last_arrival(time: Int, start: Int, left: [Turn]) -> Bool {
+  start <= time
+    and (every turn in left { turn.item.earliest_start <= time })
+    and (time == start or any turn in left { turn.item.earliest_start == time })
+}
+
 pub fn Problem.outlook(self, held: BitSet) -> Outlook {
+  claim @has_outlook(held, result)
+
   var joined = BitSet.new(), needed = BitSet.new()
   var last_arrival = @start, resume_by = Int(@end), minutes_left = 0
-  for at in @by_deadline {
+  for done, at in @by_deadline {
+    invariant has_experts_of(joined, self, held, done, is_held: true)
+    invariant has_experts_of(needed, self, held, done, is_held: false)
+    invariant is_latest_start(last_arrival, self, held, done)
+    invariant minutes_left == minutes_due(self, held, done)
+    invariant is_deadline(resume_by, self, held)
+
     item = @items[at]
     if held.has(at) {
-      for expert in item.experts { joined.add(expert) }
+      add_experts(edit joined, item)
     } else {
-      for expert in item.experts { needed.add(expert) }
+      add_experts(edit needed, item)
       last_arrival = max(last_arrival, item.earliest_start)
       minutes_left += item.minutes
       resume_by = min(resume_by, item.latest_end - minutes_left)
     }
   }
 
+  spec all_joined = joined
   joined.retain_all(needed)
-  Outlook { present: joined, last_arrival, least_to_come: @least_to_come(held, joined), resume_by }
+  var present_count: Size = 0
+  for expert in 0..@expert_count {
+    invariant present_count == range_list(0, expert).count(it => joined.has(it))
+
+    present_count += Int(joined.has(expert))
+  }
+
+  least_to_come = @least_to_come(held, joined)
+  outlook = Outlook { present: joined, present_count, last_arrival, least_to_come, resume_by }
+  prove every rest: Course {
+    if @can_finish(held, rest.now, rest.left) { @foresees(outlook, rest.now, rest.left) }
+  } by {
+    finds_who_is_present(self, held, rest, all_joined, needed, outlook)
+    finds_last_arrival(self, held, rest, last_arrival)
+    meets_deadline(self, held, rest, resume_by)
+  }
+
+  outlook
+}
+
+inline fn add_experts(edit experts: BitSet, item: Item) {
+  claim every expert: Size {
+    experts.has(expert) == ((old experts).has(expert) or item.needs(expert))
+  }
+
+  for done, added in item.experts {
+    invariant every expert: Size {
+      experts.has(expert) == ((old experts).has(expert) or item.experts[..done].has(expert))
+    }
+
+    experts.add(added)
+  }
 }
 
 // Shares are counted in these parts of a minute, which divide evenly among up to ten experts.

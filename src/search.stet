@@ -127,7 +127,7 @@ fn next_layer(problem: Problem, layer: [Rivals], to_beat: Int?) -> List<Rivals> 
 }
 
 fn next_item(item: Item, after: Outlook) -> Next {
-  present = after.present.count()
+  present = after.present_count
   Next {
     minutes: item.minutes,
     earliest_start: item.earliest_start,
