@@ -75,6 +75,8 @@ pub spec fn next_waiting(problem: Problem, now: Int, left: [Turn]) -> Int {
 }
 
 pub spec fn waiting_to_come(problem: Problem, now: Int, left: [Turn]) -> Int {
+  claim if can_follow(problem, now, left) { result >= 0 }
+
   if left.size == 0 { return 0 }
   next_waiting(problem, now, left) + waiting_to_come(problem, left[0].end(), left[1..])
 }

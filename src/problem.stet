@@ -7,7 +7,7 @@ import ./limits { Overbooking }
 import ./meeting { Meeting }
 import ./sums
 
-part proofs/outlook
+part proofs/lower_bound, proofs/outlook
 
 // An issue, at the same position as in the meeting.
 pub data Item {
@@ -200,6 +200,7 @@ pub spec fn Problem.foresees(self, outlook: Outlook, now: Int, left: [Turn]) -> 
     and outlook.present_count == course.present_count(self, left)
     and is_last_arrival(outlook.last_arrival, @start, left)
     and now <= outlook.resume_by
+    and outlook.least_to_come <= course.waiting_to_come(self, now, left)
 }
 
 pub spec fn is_last_arrival(time: Int, start: Int, left: [Turn]) -> Bool {
@@ -277,25 +278,81 @@ const parts_per_minute = 2520
 // smallest shares go first. Of an item that needs k of them, this sum counts (k + 1) / 2 times its
 // length for their own presence, which isn't waiting.
 fn Problem.least_to_come(self, held: BitSet, present: BitSet) -> Int {
+  claim every rest: Course {
+    if @can_finish(held, rest.now, rest.left) and have_joined(self, present, rest.left) {
+      result <= course.waiting_to_come(self, rest.now, rest.left)
+    }
+  }
+
   var shares = List.filled(@expert_count, 0), busy = 0
   for at, item in @items {
+    invariant are_shares(shares, self, held, present, at)
+    invariant busy == range_list(0, at).sum(it => own_time_left(self, held, present, it))
+
     if held.has(at) { continue }
     sharers = item.experts.count(expert => present.has(expert))
     if sharers == 0 { continue }
     length = item.minutes * parts_per_minute
     busy += length * (sharers + 1) / 2
-    for expert in item.experts {
-      if present.has(expert) { shares[expert] += length / sharers }
-    }
+    add_share(edit shares, item, present, length / sharers)
   }
 
+  spec unsorted = shares
+  stays = least_stays(shares)
+  prove every rest: Course {
+    if @can_finish(held, rest.now, rest.left) and have_joined(self, present, rest.left) {
+      stays - busy <= parts_per_minute * course.waiting_to_come(self, rest.now, rest.left)
+    }
+  } by {
+    bounds_the_rest(self, held, present, rest, unsorted)
+  }
+
+  max(stays - busy, 0).ceil_div(parts_per_minute)
+}
+
+inline fn add_share(edit shares: List<Int>, item: Item, present: BitSet, share: Int) {
+  proved require item.experts.all_distinct(expert => expert)
+  claim shares.size == old shares.size
+  claim every expert in 0..shares.size {
+    shares[expert]
+      == (old shares)[expert] + if present.has(expert) and item.needs(expert) { share } else { 0 }
+  }
+
+  for done, sharer in item.experts {
+    invariant every expert in 0..shares.size {
+      shares[expert]
+        == (old shares)[expert]
+          + if present.has(expert) and item.experts[..done].has(Size(expert)) { share } else { 0 }
+    }
+
+    if present.has(sharer) { shares[sharer] += share }
+  }
+}
+
+// Adds up when each expert leaves, if the smallest shares go first.
+fn least_stays(take shares: List<Int>) -> Int {
+  proved require every share in shares { share >= 0 }
+  claim 2 * result == twice_stays(old shares, share => share)
+
+  spec all = shares
   shares.retain(share => share > 0)
+  spec unsorted = shares
   shares.sort()
+  proof {
+    zeros_add_nothing(all)
+    order_is_ignored(shares, unsorted)
+  }
+
   var elapsed = 0, stays = 0
-  for share in shares {
+  for done, share in shares {
+    invariant elapsed == shares[..done].sum()
+    invariant 2 * stays == twice_stays(shares[..done], it => it)
+
+    proof largest_leaves_last(shares[..done], share)
+    prove shares[..done + 1] == shares[..done] + [share]
     elapsed += share
     stays += elapsed
   }
 
-  max(stays - busy, 0).ceil_div(parts_per_minute)
+  stays
 }

@@ -49,3 +49,24 @@ pub proof fn sum_of_two_rises(
   claim xs.sum(after)
     == xs.sum(before) + xs.count(has_first) * first + xs.count(has_second) * second
 }
+
+// The same, for terms that rise by no more than that.
+pub proof fn sum_rises_at_most(
+  xs: [Int],
+  before: fn(Int) -> Int,
+  after: fn(Int) -> Int,
+  has_first: fn(Int) -> Bool,
+  first: Int,
+  has_second: fn(Int) -> Bool,
+  second: Int,
+) {
+  require every x in xs {
+    after(x)
+      <= before(x)
+        + (if has_first(x) { first } else { 0 })
+        + (if has_second(x) { second } else { 0 })
+  }
+
+  claim xs.sum(after)
+    <= xs.sum(before) + xs.count(has_first) * first + xs.count(has_second) * second
+}
