@@ -85,6 +85,20 @@ pub spec fn Course.total(self, problem: Problem) -> Int {
   @waiting + waiting_to_come(problem, @now, @left)
 }
 
+// The same course, once its next turn is over.
+pub spec fn Course.advanced(self, problem: Problem) -> Course {
+  claim result.total(problem) == @total(problem)
+  claim result.left.size == max(@left.size - 1, 0)
+  claim if can_follow(problem, @now, @left) { can_follow(problem, result.now, result.left) }
+
+  if @left.size == 0 { return self }
+  Course {
+    now: @left[0].end(),
+    waiting: @waiting + next_waiting(problem, @now, @left),
+    left: @left[1..],
+  }
+}
+
 // The course hasn't begun, and has every item.
 pub spec fn Course.is_whole(self, problem: Problem) -> Bool {
   @now == problem.start

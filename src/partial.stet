@@ -61,6 +61,8 @@ pub proof fn winner_matches_too(
   waiting: Int,
 ) {
   require winner.outdoes(loser, last_arrival), loser.matches(now, waiting, last_arrival)
+
+  about winner.outdoes(loser, last_arrival), loser.matches(now, waiting, last_arrival)
   claim winner.matches(now, waiting, last_arrival)
 
   start = Minute(min(now, max(loser.end, last_arrival)))

@@ -5,9 +5,12 @@
 // promising, and says that it wasn't complete.
 import bitset { BitSet }
 import ./agenda { Slot }
+import ./course { Course }
 import ./meeting { Meeting }
-import ./partial { Next, Partial }
-import ./problem { Item, Outlook, Problem }
+import ./partial as partials { Next, Partial }
+import ./problem as problems { Item, Outlook, Problem }
+
+part proofs/search
 
 // A partial agenda, with the way back to its start.
 data Draft { partial: Partial, last: Step? }
@@ -17,6 +20,12 @@ data Step { item: Size, before: Frozen<Draft> }
 data Rivals { held: BitSet, outlook: Outlook, drafts: List<Draft> }
 
 fn Rivals.offer(edit self, partial: Partial, item: Size, before: Frozen<Draft>) {
+  proved require partial.present == @outlook.present_count and @has_one_attendance()
+  claim @is_no_worse_than(old self) and @has_one_attendance()
+  claim every rest: Course {
+    if partial.matches(rest.now, rest.waiting, @outlook.last_arrival) { @matches(rest) }
+  }
+
   last_arrival = @outlook.last_arrival
   if @drafts.any(draft => draft.partial.beats(partial, last_arrival)) { return }
   @drafts.retain(draft => not partial.beats(draft.partial, last_arrival))
@@ -65,6 +74,8 @@ data Pass { best: Draft?, is_complete: Bool }
 fn run_pass(problem: Problem, width: Width, to_beat: Int?) -> Pass {
   var layer: List<Rivals> = [nothing_held(problem)], is_complete = true
   for _ in problem.items {
+    invariant are_sound(problem, layer)
+
     layer = next_layer(problem, layer, to_beat)
     set_count = layer.size
     keep_most_promising(edit layer, width)
@@ -77,6 +88,10 @@ fn run_pass(problem: Problem, width: Width, to_beat: Int?) -> Pass {
 
 // A set's drafts are kept together, since one with more waiting may be the only one that's on time.
 fn keep_most_promising(edit layer: List<Rivals>, width: Width) {
+  claim every rivals in layer {
+    any had in old layer { identical(rivals, had) }
+  }
+
   layer.sort_by(rivals => rivals.promise())
   var sets: Size = 0, drafts = 0
   while sets < layer.size and drafts < width {
@@ -88,45 +103,152 @@ fn keep_most_promising(edit layer: List<Rivals>, width: Width) {
 }
 
 fn nothing_held(problem: Problem) -> Rivals {
+  claim result.is_sound(problem)
+
   start = problem.start
-  partial = Partial { end: start, waiting: 0, latest_end: start, stretch_cost: 0, present: 0 }
   held = BitSet.new()
-  Rivals { held, outlook: problem.outlook(held), drafts: [Draft { partial, last: none }] }
+  outlook = problem.outlook(held)
+  present = outlook.present_count
+  partial = Partial { end: start, waiting: 0, latest_end: start, stretch_cost: 0, present }
+  Rivals { held, outlook, drafts: [Draft { partial, last: none }] }
 }
 
 // Adds one more item to each draft, in every way that's allowed.
 fn next_layer(problem: Problem, layer: [Rivals], to_beat: Int?) -> List<Rivals> {
-  var longer = List<Rivals>(), positions = Map<List<u64>, Size>()
-  for rivals in layer {
-    drafts = rivals.drafts.map(draft => Frozen.of(draft))
-    var held = copy rivals.held
-    for at in 0..problem.items.size {
-      if not problem.can_come_next(at, held) { continue }
-      held.add(at)
-      position = positions.get_or_insert(held.key(), longer.size)
-      if position == longer.size {
-        longer.push(Rivals { held, outlook: problem.outlook(held), drafts: [] })
-      }
+  proved require are_sound(problem, layer)
+  claim are_sound(problem, result)
+  claim carries_on(problem, layer, result, to_beat)
 
-      held.remove(at)
-      edit target = longer[position]
-      next = next_item(problem.items[at], target.outlook)
-      for draft in drafts {
-        for way in draft.partial.extend(next) {
-          partial = way else continue
-          least = partial.waiting + target.outlook.least_to_come
-          if to_beat is some(limit) and least >= limit { continue }
-          target.offer(partial, at, draft)
-        }
-      }
-    }
+  var longer = List<Rivals>(), positions = Positions()
+  for done, rivals in layer {
+    invariant are_sound(problem, longer)
+    invariant carries_on(problem, layer[..done], longer, to_beat)
+
+    add_each_item(problem, rivals, to_beat, edit longer, edit positions)
   }
 
   longer.retain(rivals => not rivals.drafts.is_empty())
   longer
 }
 
+// Where each set of items is in the layer that's being made, by the set's key.
+type Positions = Map<List<u64>, Size>
+
+fn add_each_item(
+  problem: Problem,
+  rivals: Rivals,
+  to_beat: Int?,
+  edit longer: List<Rivals>,
+  edit positions: Positions,
+) {
+  proved require rivals.is_sound(problem) and are_sound(problem, longer)
+  claim are_sound(problem, longer) and loses_nothing(problem, old longer, longer)
+  claim carries_on_with(problem, rivals, problem.items.size, longer, to_beat)
+
+  drafts = rivals.drafts.map(draft => Frozen.of(draft))
+  var held = copy rivals.held
+  for at in 0..problem.items.size {
+    invariant every item in 0..problem.items.size { held.has(item) == rivals.held.has(item) }
+    invariant are_sound(problem, longer) and loses_nothing(problem, old longer, longer)
+    invariant carries_on_with(problem, rivals, at, longer, to_beat)
+
+    if not problem.can_come_next(at, held) {
+      proof no_course_goes_on(problem, rivals, at, longer, to_beat)
+      continue
+    }
+
+    spec first = longer
+    held.add(at)
+    position = position_of(problem, held, edit longer, edit positions)
+    held.remove(at)
+    spec before = longer
+    longer[position].follow(problem, rivals, drafts, at, to_beat)
+    proof {
+      one_set_improves(problem, before, longer, position)
+      goes_on_with_one_more(problem, rivals, at, first, longer, position, to_beat)
+    }
+  }
+}
+
+// Finds the set of these items, and adds it if it's new.
+inline fn position_of(
+  problem: Problem,
+  held: BitSet,
+  edit layer: List<Rivals>,
+  edit positions: Positions,
+) -> Size {
+  proved require are_sound(problem, layer)
+  claim are_sound(problem, layer) and loses_nothing(problem, old layer, layer)
+  claim result < layer.size
+    and every at in 0..problem.items.size { layer[result].held.has(at) == held.has(at) }
+
+  position = positions.get_or_insert(held.key(), layer.size)
+  if position == layer.size {
+    layer.push(Rivals { held, outlook: problem.outlook(held), drafts: [] })
+  }
+
+  // Proofs don't know what a key is, so they rest on this test.
+  found = layer[position].held
+  if not (found.has_all(held) and held.has_all(found)) { panic("two sets have the same key") }
+  position
+}
+
+// Offers this set each of the drafts of `shorter`, followed by the item that they lack.
+fn Rivals.follow(
+  edit self,
+  problem: Problem,
+  shorter: Rivals,
+  drafts: [Frozen<Draft>],
+  at: Size,
+  to_beat: Int?,
+) {
+  proved require shorter.is_sound(problem) and @is_sound(problem)
+  proved require adds_one(problem, shorter.held, at, @held)
+  proved require drafts.size == shorter.drafts.size
+    and every i, draft in drafts { draft.partial == shorter.drafts[i].partial }
+  claim @is_no_worse_than(old self) and @has_one_attendance()
+  claim @follows_drafts(problem, shorter, shorter.drafts.size, at, to_beat)
+
+  next = next_item(problem.items[at], @outlook)
+  for done, draft in drafts {
+    invariant @is_no_worse_than(old self) and @has_one_attendance()
+    invariant @follows_drafts(problem, shorter, done, at, to_beat)
+
+    spec before = self
+    ways = draft.partial.extend(next)
+    @offer_promising(ways, at, draft, to_beat)
+    proof follows_one_more(problem, shorter, done, at, next, ways, before, self, to_beat)
+  }
+}
+
+inline fn Rivals.offer_promising(
+  edit self,
+  ways: [Partial?],
+  item: Size,
+  before: Frozen<Draft>,
+  to_beat: Int?,
+) {
+  proved require @has_one_attendance()
+  proved require every way in ways {
+    if way is some(partial) { partial.present == @outlook.present_count }
+  }
+
+  claim @is_no_worse_than(old self) and @has_one_attendance()
+  claim @has_promising(ways, to_beat)
+
+  for done, way in ways {
+    invariant @is_no_worse_than(old self) and @has_one_attendance()
+    invariant @has_promising(ways[..done], to_beat)
+
+    partial = way else continue
+    if to_beat is some(limit) and partial.waiting + @outlook.least_to_come >= limit { continue }
+    @offer(partial, item, before)
+  }
+}
+
 fn next_item(item: Item, after: Outlook) -> Next {
+  claim is_next(result, item, after)
+
   present = after.present_count
   Next {
     minutes: item.minutes,
