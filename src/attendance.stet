@@ -21,6 +21,15 @@ pub spec fn waiting_of_all(meeting: Meeting, slots: [Slot]) -> Int {
   meeting.experts.sum(expert => waiting_of(expert.name, slots))
 }
 
+// No valid agenda has less waiting.
+pub spec fn has_least_waiting(meeting: Meeting, slots: [Slot]) -> Bool {
+  every other: List<Slot> {
+    if agenda.is_valid(meeting, other) {
+      waiting_of_all(meeting, slots) <= waiting_of_all(meeting, other)
+    }
+  }
+}
+
 // Returns none for an expert whom no item needs.
 pub fn stay(name: Text, slots: [Slot]) -> Stay? {
   claim (result is none) == every slot in slots { not slot.issue.experts.has(name) }

@@ -5,6 +5,7 @@
 // promising, and says that it wasn't complete.
 import bitset { BitSet }
 import ./agenda { Slot }
+import ./attendance
 import ./course { Course }
 import ./meeting { Meeting }
 import ./partial as partials { Next, Partial }
@@ -54,36 +55,83 @@ pub data Outcome {
   is_complete: Bool,  // Every agenda was ruled on, so none is better, or none is valid.
 }
 
-// Narrow passes come first. They're cheap, and what they find lets a wide one drop far more.
 pub fn least_waiting(meeting: Meeting, width: Width) -> Outcome {
-  problem = Problem(meeting)
-  var best: Draft? = none, is_complete = false
-  for pass_width in [width / 256, width / 16, width] {
-    if pass_width == 0 or is_complete { continue }
-    pass = run_pass(problem, pass_width, to_beat: best?.partial.waiting)
-    best = pass.best else best
-    is_complete = pass.is_complete
+  claim if result.is_complete and result.best is none { agenda.is_impossible(meeting) }
+  claim if result.is_complete and result.best is some(slots) {
+    attendance.has_least_waiting(meeting, slots)
   }
 
-  Outcome { best: best.map(draft => timed(meeting, draft)), is_complete }
+  problem = Problem(meeting)
+  Pass { best, is_complete } = run_passes(problem, width)
+  prove every other: List<Slot> {
+    if is_complete and agenda.is_valid(meeting, other) {
+      best is some(draft) and draft.partial.waiting <= attendance.waiting_of_all(meeting, other)
+    }
+  } by {
+    prove course.of_agenda(problem, other).is_whole(problem)
+  }
+
+  draft = best else return Outcome { best: none, is_complete }
+  slots = timed(meeting, draft)
+
+  // It's proved that no agenda beats the draft's figure, and tested here that this one meets it.
+  if attendance.total_waiting(meeting, slots) != draft.partial.waiting {
+    panic("the search miscounted its agenda's waiting")
+  }
+
+  Outcome { best: slots, is_complete }
 }
 
 data Pass { best: Draft?, is_complete: Bool }
 
+// Narrow passes come first. They're cheap, and what they find lets a wide one drop far more.
+fn run_passes(problem: Problem, width: Width) -> Pass {
+  claim if result.is_complete { is_unbeaten(problem, result.best, to_beat: none) }
+
+  var best: Draft? = none
+  for pass_width in [width / 256, width / 16, width] {
+    if pass_width == 0 { continue }
+    pass = run_pass(problem, pass_width, to_beat: best?.partial.waiting)
+    best = lesser(best, pass.best)
+    if pass.is_complete { return Pass { best, is_complete: true } }
+  }
+
+  Pass { best, is_complete: false }
+}
+
+// A tie goes to the first.
+fn lesser(first: Draft?, second: Draft?) -> Draft? {
+  other = second else return first
+  if first is some(draft) and draft.partial.waiting <= other.partial.waiting {
+    first
+  } else {
+    second
+  }
+}
+
 // Looks only for agendas with less waiting than `to_beat`.
 fn run_pass(problem: Problem, width: Width, to_beat: Int?) -> Pass {
-  var layer: List<Rivals> = [nothing_held(problem)], is_complete = true
-  for _ in problem.items {
-    invariant are_sound(problem, layer)
+  claim if result.is_complete { is_unbeaten(problem, result.best, to_beat) }
 
+  var layer: List<Rivals> = [nothing_held(problem)], is_complete = true
+  for done in 0..problem.items.size {
+    invariant are_sound(problem, layer)
+    invariant if is_complete { keeps_all(problem, layer, done, to_beat) }
+
+    spec shorter = layer
     layer = next_layer(problem, layer, to_beat)
+    spec longer = layer
     set_count = layer.size
     keep_most_promising(edit layer, width)
     if layer.size < set_count { is_complete = false }
+    proof if is_complete {
+      keeps_all_for_a_turn(problem, shorter, longer, layer, done, to_beat)
+    }
   }
 
-  finished = layer.first() else return Pass { best: none, is_complete }
-  Pass { best: finished.drafts.min_by(draft => draft.partial.waiting), is_complete }
+  best = layer.flat_map(rivals => rivals.drafts).min_by(draft => draft.partial.waiting)
+  proof if is_complete { best_is_unbeaten(problem, layer, best, to_beat) }
+  Pass { best, is_complete }
 }
 
 // A set's drafts are kept together, since one with more waiting may be the only one that's on time.
@@ -91,6 +139,8 @@ fn keep_most_promising(edit layer: List<Rivals>, width: Width) {
   claim every rivals in layer {
     any had in old layer { identical(rivals, had) }
   }
+
+  claim if layer.size >= old layer.size { is_permutation(layer, old layer) }
 
   layer.sort_by(rivals => rivals.promise())
   var sets: Size = 0, drafts = 0
@@ -104,6 +154,9 @@ fn keep_most_promising(edit layer: List<Rivals>, width: Width) {
 
 fn nothing_held(problem: Problem) -> Rivals {
   claim result.is_sound(problem)
+  claim every whole: Course {
+    if whole.is_whole(problem) { result.keeps(problem, whole) }
+  }
 
   start = problem.start
   held = BitSet.new()

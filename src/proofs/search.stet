@@ -289,3 +289,73 @@ proof fn goes_on_with_one_more(
     prove after[position].matches(rest.advanced(problem))
   }
 }
+
+spec fn after_turns(problem: Problem, whole: Course, done: Int) -> Course {
+  claim result.total(problem) == whole.total(problem)
+  claim if 0 <= done <= whole.left.size { result.left.size == whole.left.size - done }
+
+  if done <= 0 { whole } else { after_turns(problem, whole, done - 1).advanced(problem) }
+}
+
+// The layer keeps every course that's under the limit, once `done` of its turns are over.
+spec fn keeps_all(problem: Problem, layer: [Rivals], done: Int, to_beat: Int?) -> Bool {
+  every whole: Course {
+    if whole.is_whole(problem) and is_under(whole.total(problem), to_beat) {
+      is_kept(problem, layer, after_turns(problem, whole, done))
+    }
+  }
+}
+
+proof fn keeps_all_for_a_turn(
+  problem: Problem,
+  shorter: [Rivals],
+  longer: [Rivals],
+  sorted: [Rivals],
+  done: Int,
+  to_beat: Int?,
+) {
+  require 0 <= done < problem.items.size, keeps_all(problem, shorter, done, to_beat)
+  require carries_on(problem, shorter, longer, to_beat), is_permutation(sorted, longer)
+  claim keeps_all(problem, sorted, done + 1, to_beat)
+
+  permutation_has_same_items(sorted, longer)
+  prove every whole: Course {
+    if whole.is_whole(problem) and is_under(whole.total(problem), to_beat) {
+      is_kept(problem, sorted, after_turns(problem, whole, done + 1))
+    }
+  } by {
+    rest = after_turns(problem, whole, done)
+    prove is_wanted(problem, rest, to_beat) and is_kept(problem, shorter, rest)
+    prove is_kept(problem, longer, rest.advanced(problem))
+  }
+}
+
+// No course that's under the limit has less waiting. If there's no draft, there's no such course.
+spec fn is_unbeaten(problem: Problem, best: Draft?, to_beat: Int?) -> Bool {
+  every whole: Course {
+    if whole.is_whole(problem) and is_under(whole.total(problem), to_beat) {
+      best is some(draft) and draft.partial.waiting <= whole.total(problem)
+    }
+  }
+}
+
+proof fn best_is_unbeaten(problem: Problem, layer: [Rivals], best: Draft?, to_beat: Int?) {
+  require keeps_all(problem, layer, problem.items.size, to_beat)
+  require every rivals in layer {
+    every draft in rivals.drafts {
+      best is some(least) and least.partial.waiting <= draft.partial.waiting
+    }
+  }
+
+  claim is_unbeaten(problem, best, to_beat)
+
+  prove every whole: Course {
+    if whole.is_whole(problem) and is_under(whole.total(problem), to_beat) {
+      best is some(draft) and draft.partial.waiting <= whole.total(problem)
+    }
+  } by {
+    over = after_turns(problem, whole, problem.items.size)
+    prove over.waiting == whole.total(problem)
+    prove any rivals in layer { rivals.matches(over) }
+  }
+}
