@@ -30,6 +30,20 @@ pub spec fn has_least_waiting(meeting: Meeting, slots: [Slot]) -> Bool {
   }
 }
 
+pub proof fn is_never_negative(meeting: Meeting, slots: [Slot]) {
+  require agenda.never_overlaps(slots)
+  claim waiting_of_all(meeting, slots) >= 0
+
+  prove every expert in meeting.experts { waiting_of(expert.name, slots) >= 0 } by {
+    gaps_are_not_negative(items_of(expert.name, slots))
+  }
+}
+
+proof fn gaps_are_not_negative(own: [Slot]) {
+  require agenda.never_overlaps(own)
+  claim gaps(own) >= 0
+}
+
 // Returns none for an expert whom no item needs.
 pub fn stay(name: Text, slots: [Slot]) -> Stay? {
   claim (result is none) == every slot in slots { not slot.issue.experts.has(name) }

@@ -4,6 +4,7 @@
 import cli
 import io
 import system
+import ./agenda
 import ./backlog
 import ./meeting
 import ./plan
@@ -58,6 +59,11 @@ fn main() -> u8 {
   // A script can't mistake a refusal for an agenda.
   claim if run failed _ { result != 0 }
   claim if meeting.select failed _ { result == 5 }
+
+  // Exit code 1 is only for a meeting that has no valid agenda.
+  claim if result == 1 {
+    any meeting.select(_) returned selected { agenda.is_impossible(selected) }
+  }
 
   options = cli.read<Options>("agenda") catch e { return cli.report(e) }
   run(options) catch failure {

@@ -1,5 +1,5 @@
-// The agenda that's printed. Nothing is proved about what the search returns, so it's checked here,
-// and the claims say that no Plan can skip the check.
+// The agenda that's printed. It isn't proved that the search's agenda is valid, so that's checked
+// here, and the claims say that no Plan can skip the check.
 import ./agenda { Slot }
 import ./attendance
 import ./limits { Overbooking }
@@ -11,13 +11,14 @@ pub type Plan {
   pub readonly meeting: Meeting,
   pub readonly slots: List<Slot>,
   pub readonly by_topic: List<Slot>,
-  pub readonly is_least: Bool,  // The search was complete, so no valid agenda has less waiting.
+  pub readonly is_least: Bool,  // The search was complete, or nobody waits.
 }
   claim agenda.is_valid(@meeting, @slots)
   claim agenda.is_old_agenda(@meeting, @by_topic)
   claim if agenda.is_valid(@meeting, @by_topic) {
     attendance.waiting_of_all(@meeting, @slots) <= attendance.waiting_of_all(@meeting, @by_topic)
   }
+  claim if @is_least { attendance.has_least_waiting(@meeting, @slots) }
 
 pub type NoPlan = overbooked(Overbooking) | impossible | not_found
 
@@ -27,6 +28,8 @@ pub fn make(meeting: Meeting, width: Width) -> Plan {
   claim if fails NoPlan.overbooked(why) {
     limits.is_overbooked(meeting, why) and agenda.is_impossible(meeting)
   }
+
+  claim if fails NoPlan.impossible { agenda.is_impossible(meeting) }
 
   by_topic = agenda.by_topic(meeting)
   is_old_valid = agenda.find_fault(meeting, by_topic) is none
@@ -44,12 +47,25 @@ pub fn make(meeting: Meeting, width: Width) -> Plan {
   }
 
   // A tie goes to the old agenda, which keeps each topic together.
-  if is_old_valid and not waits_less(meeting, found, by_topic) {
-    return Plan { meeting, slots: by_topic, by_topic, is_least: is_complete }
+  slots = if is_old_valid and not waits_less(meeting, found, by_topic) {
+    by_topic
+  } else {
+    found else fail if is_complete { NoPlan.impossible } else { NoPlan.not_found }
   }
 
-  slots = found else fail if is_complete { NoPlan.impossible } else { NoPlan.not_found }
-  Plan { meeting, slots, by_topic, is_least: is_complete }
+  Plan { meeting, slots, by_topic, is_least: is_complete or nobody_waits(meeting, slots) }
+}
+
+fn nobody_waits(meeting: Meeting, slots: [Slot]) -> Bool {
+  claim if result { attendance.has_least_waiting(meeting, slots) }
+
+  prove every other: List<Slot> {
+    if agenda.is_valid(meeting, other) { attendance.waiting_of_all(meeting, other) >= 0 }
+  } by {
+    attendance.is_never_negative(meeting, other)
+  }
+
+  attendance.total_waiting(meeting, slots) == 0
 }
 
 fn waits_less(meeting: Meeting, found: List<Slot>?, by_topic: [Slot]) -> Bool {

@@ -53,13 +53,22 @@ fn stay_of(name: Text, slots: [Slot]) -> attendance.Stay {
   attendance.stay(name, slots) else panic("a meeting has only the experts whom it needs")
 }
 
+// The line that gives this agenda's waiting.
+fn verdict(plan: Plan) -> Text {
+  spec waiting = attendance.total_waiting(plan.meeting, plan.slots)
+  claim result == "Waiting in this order: {minutes(waiting)} (a larger --width may find less)\n"
+    or (result == "Waiting in this order: {minutes(waiting)} (the least possible)\n"
+      and attendance.has_least_waiting(plan.meeting, plan.slots))
+
+  total = minutes(attendance.total_waiting(plan.meeting, plan.slots))
+  judgment = if plan.is_least { "the least possible" } else { "a larger --width may find less" }
+  "Waiting in this order: {total} ({judgment})\n"
+}
+
 fn totals(plan: Plan) -> Text {
-  waiting = attendance.total_waiting(plan.meeting, plan.slots)
   old_waiting = attendance.total_waiting(plan.meeting, plan.by_topic)
   old_order = plan.by_topic.map(slot => "#{slot.issue.id}").join(" ")
-  is_least = plan.is_least or waiting == 0
-  verdict = if is_least { "the least possible" } else { "a larger --width may find less" }
-  var text = "Waiting in this order: {minutes(waiting)} ({verdict})\n"
+  var text = verdict(plan)
   text.add("Waiting sorted by topic: {minutes(old_waiting)} ({old_order})\n")
   if agenda.find_fault(plan.meeting, plan.by_topic) is some(fault) {
     text.add("The order by topic isn't valid: {printf.replace_control_chars("{fault}")}.\n")
