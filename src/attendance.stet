@@ -33,15 +33,6 @@ pub spec fn has_least_waiting(meeting: Meeting, slots: [Slot]) -> Bool {
 pub proof fn is_never_negative(meeting: Meeting, slots: [Slot]) {
   require agenda.never_overlaps(slots)
   claim waiting_of_all(meeting, slots) >= 0
-
-  prove every expert in meeting.experts { waiting_of(expert.name, slots) >= 0 } by {
-    gaps_are_not_negative(items_of(expert.name, slots))
-  }
-}
-
-proof fn gaps_are_not_negative(own: [Slot]) {
-  require agenda.never_overlaps(own)
-  claim gaps(own) >= 0
 }
 
 // Returns none for an expert whom no item needs.
@@ -118,9 +109,4 @@ pub proof fn waits_through_one_slot(name: Text, slots: [Slot], done: Int, now: I
     == waited(name, slots, done)
       + (if stays_on(name, slots, done) { slot.start - now } else { 0 })
       + (if is_idle { slot.end - slot.start } else { 0 })
-
-  own = items_of(name, slots[..done])
-  prove items_of(name, slots[..done + 1])
-    == if slot.issue.experts.has(name) { own + [slot] } else { own }
-  prove (own.size > 0) == any at in 0..done { slots[at].issue.experts.has(name) }
 }

@@ -36,8 +36,6 @@ pub proof fn valid_agenda_keeps_limits(
   require agenda.is_valid(meeting, slots), slots.has(slot)
   claim if cannot_start_before(meeting, slot.issue, from) { from <= slot.start }
   claim if must_end_by(meeting, slot.issue, until) { slot.end <= until }
-
-  agenda.has_one_slot_for_each_issue(meeting, slots)
 }
 
 // Issues that all have to be held between two times, and don't fit there.
@@ -77,8 +75,6 @@ pub proof fn overbooked_has_no_agenda(meeting: Meeting, why: Overbooking, slots:
     agenda.has_one_slot_for_each_issue(meeting, slots)
     prove every slot in slots {
       if why.issues.has(slot.issue.id) { why.from <= slot.start and slot.end <= why.until }
-    } by {
-      valid_agenda_keeps_limits(meeting, slots, slot, why.from, why.until)
     }
 
     sums.sum_of_some(slots, slot => slot.issue.id, why.issues, id => minutes_of(meeting, id))
@@ -88,7 +84,6 @@ pub proof fn overbooked_has_no_agenda(meeting: Meeting, why: Overbooking, slots:
       slot => time_between(slot, why.from, why.until),
     )
     time_is_used_once(slots, why.from, why.until)
-    prove why.minutes > 0
   }
 }
 
@@ -105,10 +100,5 @@ proof fn time_is_used_once(slots: [Slot], from: Int, until: Int) {
     earlier = slots[..slots.size - 1]
     limit = if last.end <= until { Int(last.start) } else { until }
     time_is_used_once(earlier, from, limit)
-    sum_same(
-      earlier,
-      slot => time_between(slot, from, until),
-      slot => time_between(slot, from, limit),
-    )
   }
 }

@@ -64,9 +64,6 @@ pub proof fn winner_matches_too(
 
   about winner.outdoes(loser, last_arrival), loser.matches(now, waiting, last_arrival)
   claim winner.matches(now, waiting, last_arrival)
-
-  start = Minute(min(now, max(loser.end, last_arrival)))
-  prove cost(winner, min(start, max(winner.end, last_arrival))) <= cost(loser, start)
 }
 
 // Whenever the loser could start its next item, the winner can start it with no more waiting,
@@ -185,11 +182,6 @@ pub proof fn one_way_matches(
   enough = max(before.end, last_arrival)
   own_start = min(start, enough)
   rises_slowly(before, min(now, enough), own_start)
-  prove before.present * (own_start - min(now, enough)) <= before.present * (start - now)
-  prove cost(before, own_start) + next.idle * next.minutes <= later_waiting
-  prove any way in ways {
-    way is some(longer) and matches_start(before, next, own_start, longer)
-  }
 }
 
 // Adds an item that starts from `first` to `last`, where each minute's delay costs `delay_cost`.

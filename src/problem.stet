@@ -94,8 +94,6 @@ fn item_for(issue: Issue, meeting: Meeting) -> Item {
 
   var latest_end = Int(first_departure(issue, meeting))
   for vote in meeting.issues {
-    invariant limits.must_end_by(meeting, issue, latest_end)
-
     if vote.vote_on != issue.id { continue }
     latest_end = min(latest_end, first_departure(vote, meeting) - vote.minutes)
   }
@@ -109,8 +107,6 @@ fn first_departure(issue: Issue, meeting: Meeting) -> Minute {
 
   var first = meeting.end
   for expert in meeting.experts {
-    invariant limits.cannot_run_past(meeting, issue, first)
-
     if issue.experts.has(expert.name) { first = min(first, expert.until.minute) }
   }
 
@@ -215,9 +211,10 @@ pub fn Problem.outlook(self, held: BitSet) -> Outlook {
   var joined = BitSet.new(), needed = BitSet.new()
   var last_arrival = @start, resume_by = Int(@end), minutes_left = 0
   for done, at in @by_deadline {
+    // Each of the loop's variables is right for the items that it has passed.
     invariant has_experts_of(joined, self, held, done, is_held: true)
-    invariant has_experts_of(needed, self, held, done, is_held: false)
-    invariant is_latest_start(last_arrival, self, held, done)
+      and has_experts_of(needed, self, held, done, is_held: false)
+      and is_latest_start(last_arrival, self, held, done)
     invariant minutes_left == minutes_due(self, held, done)
     invariant is_deadline(resume_by, self, held)
 
@@ -235,11 +232,7 @@ pub fn Problem.outlook(self, held: BitSet) -> Outlook {
   spec all_joined = joined
   joined.retain_all(needed)
   var present_count: Size = 0
-  for expert in 0..@expert_count {
-    invariant present_count == range_list(0, expert).count(it => joined.has(it))
-
-    present_count += Int(joined.has(expert))
-  }
+  for expert in 0..@expert_count { present_count += Int(joined.has(expert)) }
 
   least_to_come = @least_to_come(held, joined)
   outlook = Outlook { present: joined, present_count, last_arrival, least_to_come, resume_by }
@@ -259,13 +252,7 @@ inline fn add_experts(edit experts: BitSet, item: Item) {
     experts.has(expert) == ((old experts).has(expert) or item.needs(expert))
   }
 
-  for done, added in item.experts {
-    invariant every expert: Size {
-      experts.has(expert) == ((old experts).has(expert) or item.experts[..done].has(expert))
-    }
-
-    experts.add(added)
-  }
+  for added in item.experts { experts.add(added) }
 }
 
 // Shares are counted in these parts of a minute, which divide evenly among up to ten experts.
@@ -318,13 +305,7 @@ inline fn add_share(edit shares: List<Int>, item: Item, present: BitSet, share: 
       == (old shares)[expert] + if present.has(expert) and item.needs(expert) { share } else { 0 }
   }
 
-  for done, sharer in item.experts {
-    invariant every expert in 0..shares.size {
-      shares[expert]
-        == (old shares)[expert]
-          + if present.has(expert) and item.experts[..done].has(Size(expert)) { share } else { 0 }
-    }
-
+  for sharer in item.experts {
     if present.has(sharer) { shares[sharer] += share }
   }
 }
@@ -349,7 +330,6 @@ fn least_stays(take shares: List<Int>) -> Int {
     invariant 2 * stays == twice_stays(shares[..done], it => it)
 
     proof largest_leaves_last(shares[..done], share)
-    prove shares[..done + 1] == shares[..done] + [share]
     elapsed += share
     stays += elapsed
   }

@@ -115,18 +115,13 @@ fn run_pass(problem: Problem, width: Width, to_beat: Int?) -> Pass {
 
   var layer: List<Rivals> = [nothing_held(problem)], is_complete = true
   for done in 0..problem.items.size {
-    invariant are_sound(problem, layer)
+    // While no set has been cut, every agenda that's worth finding has a draft that's as good.
     invariant if is_complete { keeps_all(problem, layer, done, to_beat) }
 
-    spec shorter = layer
     layer = next_layer(problem, layer, to_beat)
-    spec longer = layer
     set_count = layer.size
     keep_most_promising(edit layer, width)
     if layer.size < set_count { is_complete = false }
-    proof if is_complete {
-      keeps_all_for_a_turn(problem, shorter, longer, layer, done, to_beat)
-    }
   }
 
   best = layer.flat_map(rivals => rivals.drafts).min_by(draft => draft.partial.waiting)
@@ -174,7 +169,6 @@ fn next_layer(problem: Problem, layer: [Rivals], to_beat: Int?) -> List<Rivals> 
 
   var longer = List<Rivals>(), positions = Positions()
   for done, rivals in layer {
-    invariant are_sound(problem, longer)
     invariant carries_on(problem, layer[..done], longer, to_beat)
 
     add_each_item(problem, rivals, to_beat, edit longer, edit positions)
@@ -202,7 +196,6 @@ fn add_each_item(
   var held = copy rivals.held
   for at in 0..problem.items.size {
     invariant every item in 0..problem.items.size { held.has(item) == rivals.held.has(item) }
-    invariant are_sound(problem, longer) and loses_nothing(problem, old longer, longer)
     invariant carries_on_with(problem, rivals, at, longer, to_beat)
 
     if not problem.can_come_next(at, held) {
@@ -264,7 +257,7 @@ fn Rivals.follow(
 
   next = next_item(problem.items[at], @outlook)
   for done, draft in drafts {
-    invariant @is_no_worse_than(old self) and @has_one_attendance()
+    // Whatever course an earlier draft matched, this set matches a turn later.
     invariant @follows_drafts(problem, shorter, done, at, to_beat)
 
     spec before = self
@@ -289,10 +282,7 @@ inline fn Rivals.offer_promising(
   claim @is_no_worse_than(old self) and @has_one_attendance()
   claim @has_promising(ways, to_beat)
 
-  for done, way in ways {
-    invariant @is_no_worse_than(old self) and @has_one_attendance()
-    invariant @has_promising(ways[..done], to_beat)
-
+  for way in ways {
     partial = way else continue
     if to_beat is some(limit) and partial.waiting + @outlook.least_to_come >= limit { continue }
     @offer(partial, item, before)

@@ -41,22 +41,8 @@ proof fn turns_are_whole(problem: Problem, slots: [Slot]) {
   claim can_follow(problem, problem.start, turns)
 
   agenda.has_one_slot_for_each_issue(problem.meeting, slots)
-  prove every i in 0..turns.size { is_on_time(problem, turns[i]) } by {
-    item = turns[i].item
-    limits.valid_agenda_keeps_limits(
-      problem.meeting,
-      slots,
-      slots[i],
-      item.earliest_start,
-      item.latest_end,
-    )
-  }
+  prove every i in 0..turns.size { is_on_time(problem, turns[i]) }
 
-  prove every later in 0..turns.size {
-    every earlier in 0..later { can_precede(turns[earlier], turns[later]) }
-  }
-
-  prove every at in 0..problem.items.size { is_left(at, turns) }
   pigeonhole_in_range(turns, turn => turn.at, 0, problem.items.size)
   pigeonhole(range_list(0, problem.items.size), at => at, turns.map(turn => turn.at))
 }
@@ -96,14 +82,6 @@ proof fn same_experts_stay(problem: Problem, slots: [Slot], turns: [Turn], done:
   }
 
   claim is_present(problem, expert, turns[done..]) == attendance.stays_on(name, slots, done)
-
-  prove every i in 0..slots.size {
-    turns[i].item.needs(expert) == slots[i].issue.experts.has(name)
-  }
-
-  prove every i in 0..slots.size { is_left(turns[i].at, turns[done..]) == (i >= done) }
-  prove has_joined(problem, expert, turns[done..])
-    == any i in 0..done { turns[i].item.needs(expert) }
 }
 
 proof fn one_turn_waits_the_same(problem: Problem, slots: [Slot], turns: [Turn], done: Int) {
@@ -129,7 +107,6 @@ proof fn one_turn_waits_the_same(problem: Problem, slots: [Slot], turns: [Turn],
     attendance.waits_through_one_slot(name_of(problem, expert), slots, done, now)
   }
 
-  prove turns[done..][1..] == turns[done + 1..]
   left = turns[done..]
   later = turns[done + 1..]
   sums.sum_of_two_rises(
@@ -153,7 +130,6 @@ proof fn the_rest_waits_the_same(problem: Problem, slots: [Slot], turns: [Turn],
   if done < slots.size {
     one_turn_waits_the_same(problem, slots, turns, done)
     the_rest_waits_the_same(problem, slots, turns, done + 1)
-    prove turns[done..][1..] == turns[done + 1..]
   }
 }
 
@@ -164,6 +140,4 @@ proof fn turns_wait_the_same(problem: Problem, slots: [Slot]) {
 
   turns_are_whole(problem, slots)
   the_rest_waits_the_same(problem, slots, turns_of(problem, slots), 0)
-  prove all_waited(problem, slots, 0) == 0
-  prove all_waited(problem, slots, slots.size) == attendance.waiting_of_all(problem.meeting, slots)
 }

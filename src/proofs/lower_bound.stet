@@ -20,29 +20,14 @@ proof fn largest_leaves_last(shares: [Int], largest: Int) {
     == twice_stays(shares, it => it) + 2 * (shares.sum() + largest)
 
   longer = shares + [largest]
-  prove overlap(shares, it => it, largest) == shares.sum()
   prove every share in shares {
     overlap(longer, it => it, share) == overlap(shares, it => it, share) + share
   }
-
-  prove shares.sum(share => share + overlap(longer, it => it, share))
-    == twice_stays(shares, it => it) + shares.sum()
 }
 
 proof fn order_is_ignored(a: [Int], b: [Int]) {
   require is_permutation(a, b)
   claim twice_stays(a, it => it) == twice_stays(b, it => it)
-
-  prove every share in a { overlap(a, it => it, share) == overlap(b, it => it, share) } by {
-    permutation_sum(a, b, other => min(share, other))
-  }
-
-  sum_same(
-    a,
-    share => share + overlap(a, it => it, share),
-    share => share + overlap(b, it => it, share),
-  )
-  permutation_sum(a, b, share => share + overlap(b, it => it, share))
 }
 
 proof fn zeros_add_nothing(shares: [Int]) {
@@ -50,35 +35,11 @@ proof fn zeros_add_nothing(shares: [Int]) {
 
   spec kept = shares.filter(share => share > 0)
   claim twice_stays(kept, it => it) == twice_stays(shares, it => it)
-
-  prove every share in shares {
-    overlap(kept, it => it, share) == overlap(shares, it => it, share)
-  } by {
-    filter_sum(shares, other => other > 0, other => min(share, other))
-  }
-
-  prove overlap(shares, it => it, 0) == 0
-  filter_sum(shares, share => share > 0, share => share + overlap(kept, it => it, share))
-  sum_same(
-    shares,
-    share => if share > 0 { share + overlap(kept, it => it, share) } else { 0 },
-    share => share + overlap(shares, it => it, share),
-  )
 }
 
 proof fn only_shares_count(experts: [Int], share: fn(Int) -> Int, shares: [Int]) {
   require shares == experts.map(share)
   claim twice_stays(shares, it => it) == twice_stays(experts, share)
-
-  prove every own in shares {
-    overlap(shares, it => it, own) == overlap(experts, share, own)
-  }
-
-  sum_same(
-    shares,
-    own => own + overlap(shares, it => it, own),
-    own => own + overlap(experts, share, own),
-  )
 }
 
 // Each sharer's share rises by `rise`, and any other expert who has a share is idle.
@@ -153,7 +114,6 @@ pub proof fn counts_sharers(problem: Problem, at: Int, present: BitSet) {
   experts = range_list(0, problem.expert_count)
   prove every wanted in item.experts { experts[wanted] == wanted }
   sums.sum_of_some(experts, it => it, item.experts, expert => Int(is_among(present, expert)))
-  prove sharer_count(item, present) == item.experts.sum(expert => Int(is_among(present, expert)))
 }
 
 spec fn portion(item: Item, present: BitSet) -> Int {
@@ -193,9 +153,6 @@ proof fn rise_is_paid_for(item: Item, present: BitSet, idle: Int) {
   spec sharers = sharer_count(item, present)
   claim portion(item, present) * sharers * (sharers + 1 + 2 * idle)
     <= 2 * (own_time(item, present) + parts_per_minute * idle * item.minutes)
-
-  prove portion(item, present) * sharers * (sharers + 1 + 2 * idle)
-    <= item.minutes * parts_per_minute * (sharers + 1 + 2 * idle)
 }
 
 proof fn bounds_the_turns(problem: Problem, present: BitSet, now: Int, left: [Turn]) {

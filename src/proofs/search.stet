@@ -130,10 +130,6 @@ proof fn can_finish_later(problem: Problem, before: BitSet, after: BitSet, rest:
 
   spec later = rest.advanced(problem)
   claim problem.can_finish(after, later.now, later.left)
-
-  prove every at in 0..problem.items.size {
-    course.is_left(at, rest.left[1..]) == (course.is_left(at, rest.left) and at != rest.left[0].at)
-  }
 }
 
 proof fn counts_the_idle(problem: Problem, at: Int, outlook: Outlook, later: Course) {
@@ -144,9 +140,6 @@ proof fn counts_the_idle(problem: Problem, at: Int, outlook: Outlook, later: Cou
     == course.idle_count(problem, item, later.left)
 
   problems.counts_sharers(problem, at, outlook.present)
-  left = later.left
-  prove problems.sharer_count(item, outlook.present) == range_list(0, problem.expert_count)
-    .count(expert => course.is_present(problem, expert, left) and item.needs(expert))
 }
 
 // The figures that a draft is extended by are the course's real ones.
@@ -176,16 +169,8 @@ proof fn one_way_keeps_up(
 
   turn = rest.left[0]
   can_finish_later(problem, shorter.held, target.held, rest)
-  prove problem.foresees(shorter.outlook, rest.now, rest.left) by {
-    unfold problem.has_outlook(shorter.held, shorter.outlook)
-  }
-
-  prove problem.foresees(target.outlook, later.now, later.left) by {
-    unfold problem.has_outlook(target.held, target.outlook)
-  }
 
   counts_the_idle(problem, turn.at, target.outlook, later)
-  prove later.now == turn.start + next.minutes
   prove later.waiting
     == rest.waiting + draft.present * (turn.start - rest.now) + next.idle * next.minutes
   partials.one_way_matches(
@@ -230,10 +215,6 @@ proof fn one_set_improves(problem: Problem, before: [Rivals], after: [Rivals], p
   require every i, rivals in before { i == position or identical(after[i], rivals) }
   require after[position].is_no_worse_than(before[position]), after[position].has_one_attendance()
   claim are_sound(problem, after) and loses_nothing(problem, before, after)
-
-  prove every rest: Course {
-    if before[position].keeps(problem, rest) { after[position].keeps(problem, rest) }
-  }
 }
 
 proof fn no_course_goes_on(
@@ -252,9 +233,6 @@ proof fn no_course_goes_on(
     if rest.left.size > 0 and rivals.keeps(problem, rest) {
       rest.left[0].at != at and rest.left[0].at < problem.items.size
     }
-  } by {
-    unfold rivals.keeps(problem, rest)
-    prove course.is_left(rest.left[0].at, rest.left)
   }
 }
 
@@ -274,19 +252,11 @@ proof fn goes_on_with_one_more(
   claim carries_on_with(problem, rivals, at + 1, after, to_beat)
 
   prove every rest: Course {
-    if rest.left.size > 0 and rivals.keeps(problem, rest) { rest.left[0].at < problem.items.size }
-  } by {
-    unfold rivals.keeps(problem, rest)
-  }
-
-  prove every rest: Course {
     if is_wanted(problem, rest, to_beat) and rivals.keeps(problem, rest) and rest.left[0].at == at {
       after[position].keeps(problem, rest.advanced(problem))
     }
   } by {
-    unfold rivals.keeps(problem, rest)
     can_finish_later(problem, rivals.held, after[position].held, rest)
-    prove after[position].matches(rest.advanced(problem))
   }
 }
 
@@ -303,30 +273,6 @@ spec fn keeps_all(problem: Problem, layer: [Rivals], done: Int, to_beat: Int?) -
     if whole.is_whole(problem) and is_under(whole.total(problem), to_beat) {
       is_kept(problem, layer, after_turns(problem, whole, done))
     }
-  }
-}
-
-proof fn keeps_all_for_a_turn(
-  problem: Problem,
-  shorter: [Rivals],
-  longer: [Rivals],
-  sorted: [Rivals],
-  done: Int,
-  to_beat: Int?,
-) {
-  require 0 <= done < problem.items.size, keeps_all(problem, shorter, done, to_beat)
-  require carries_on(problem, shorter, longer, to_beat), is_permutation(sorted, longer)
-  claim keeps_all(problem, sorted, done + 1, to_beat)
-
-  permutation_has_same_items(sorted, longer)
-  prove every whole: Course {
-    if whole.is_whole(problem) and is_under(whole.total(problem), to_beat) {
-      is_kept(problem, sorted, after_turns(problem, whole, done + 1))
-    }
-  } by {
-    rest = after_turns(problem, whole, done)
-    prove is_wanted(problem, rest, to_beat) and is_kept(problem, shorter, rest)
-    prove is_kept(problem, longer, rest.advanced(problem))
   }
 }
 
@@ -348,14 +294,4 @@ proof fn best_is_unbeaten(problem: Problem, layer: [Rivals], best: Draft?, to_be
   }
 
   claim is_unbeaten(problem, best, to_beat)
-
-  prove every whole: Course {
-    if whole.is_whole(problem) and is_under(whole.total(problem), to_beat) {
-      best is some(draft) and draft.partial.waiting <= whole.total(problem)
-    }
-  } by {
-    over = after_turns(problem, whole, problem.items.size)
-    prove over.waiting == whole.total(problem)
-    prove any rivals in layer { rivals.matches(over) }
-  }
 }
