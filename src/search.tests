@@ -89,3 +89,19 @@ test "it finds the least waiting in meetings of an ordinary size" {
 
   expect impossible > 20 and with_waiting > 60
 }
+
+// It isn't proved that the search passes its own checks, and a failed check is a panic.
+test "in meetings of up to 30 issues, its agenda is valid and has the waiting that it counted" {
+  set_time_limit(120s)
+  var with_pauses = 0
+  for seed in 0..800 {
+    meeting = model.random_meeting(u64(seed), issue_count: 15 + seed % 16, most_spare: 120)
+    slots = least_waiting(meeting, 8).best else continue
+    expect agenda.find_fault(meeting, slots) is none
+    if slots.any(slot => slot.start > slots[0].start and slots.all(it => it.end != slot.start)) {
+      with_pauses += 1
+    }
+  }
+
+  expect with_pauses > 20
+}
