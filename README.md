@@ -62,13 +62,23 @@ It's JSON, from a file or standard input. [examples/styles.json](examples/styles
 - Each item's experts are available for all of it.
 - A vote starts only after its discussion has ended, if both are at this meeting.
 
-**Proved**
+The run also checks that the search's agenda has just the waiting that the search counted for it, and that two sets of issues which it treats as one are the same. It panics if not.
+
+**Proved,** for a meeting of any size, in every run that doesn't panic
+- If the waiting is called "the least possible", no valid agenda has less, in any order and with any pauses. So nothing that the search drops, because it's beaten, too late or bound to wait too long, could have done better. This rests on the checks above.
+- The command only exits with 1 if no agenda is valid.
+- If a refusal names issues, they're different issues of this meeting, the minutes are their total, and that doesn't fit between the two times. None of them can start before the first time, given the meeting's hours and its experts' times. None can end after the second, given those and the time that a vote on it needs.
 - If the old agenda is valid, the meeting is never refused, and the total waiting is no more than the old agenda's.
-- The meeting has just the issues that the old module returned, and every listed expert whom they need.
+- The meeting has just the issues that the old module returned, and every listed expert whom they need. If that selection is refused, the command exits with 5.
 - An expert's joining and leaving times are the start of their first item and the end of their last. Their waiting is the sum of the gaps between their items.
-- When one partial agenda is said to beat another, it ends no later, and can go on with no more waiting: either when the other could, or earlier if everyone has arrived by then. The figures that the two are compared by are only tested.
+
+The proofs start from the file as it was read. They stop at the figures that are printed, except that the line which begins "Waiting in this order" is proved as text.
 
 **Only tested**
-- That the search finds the least waiting when it says so, and that a meeting it calls impossible really is. On small meetings it's compared with a model that tries every order and every pause.
-- The Go module and the call to it, and refusing a vote whose discussion is neither done nor selected.
-- Reading the input, and printing the result.
+- That the search passes its checks, and that it's complete on ordinary meetings and says so. Up to 7 issues, it's compared with a model that tries every order and every pause, and up to 14 with an exact table. On larger meetings, only its checks and the rules are tried.
+- That a refusal names issues whenever some don't fit between two times.
+- The Go module and the call to it. The selection and the order by topic are compared with a model on drawn backlogs.
+- That a wrong selection is refused, as when it has a vote whose discussion is neither done nor selected. A run doesn't notice one that only leaves out an issue, or is in the wrong order.
+- Reading the input, and printing the result. The report's lines are compared with a model on drawn meetings, and a refusal's words with a few examples.
+
+The terms that the claims use are in src/agenda.stet, src/attendance.stet and src/limits.stet. To follow the proof about the search, read src/course.stet and then src/proofs/search.stet.
