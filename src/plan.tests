@@ -1,3 +1,4 @@
+import ./backlog { Issue }
 import ./model
 import ./samples { expert, issue }
 
@@ -23,4 +24,47 @@ test "a plan has the model's least waiting, and is refused only if the model fin
     some(least) => expect attendance.total_waiting(meeting, make(meeting, 256).slots) == least
     none => expect make(meeting, 256) fails :impossible | :overbooked(_)
   }
+}
+
+// From 09:00 to 14:40, with no minute to spare. The talk doesn't fit between the guests or after
+// them. The issues can be held in this order, and they're numbered in it.
+fn day_with_a_talk() -> Meeting {
+  minutes_and_experts = """
+    5 A, 10 F, 15 C E, 5 E, 15 D, 15 F E, 10 E C, 5 C, 10 D F, 15 E, 5 B, 5 C, 5 E, 15 E F, 5 D E,
+    10 C D, 5 F D, 60 Speaker, 10 E F Guest1, 10 D C, 15 D B, 10 E, 10 C F Guest2, 15 C B, 10 F E,
+    5 F A, 5 A Guest3, 15 C, 15 F, 5 C
+    """
+
+  var issues = List<Issue>()
+  for entry in minutes_and_experts.split(',') {
+    (digits, some(needed)) = entry.trim().cut(' ') else panic("each needs someone")
+    minutes = digits.to_int() else panic("each begins with its minutes")
+    issues.push(issue(issues.size + 1, minutes, needed))
+  }
+
+  visitors = [
+    expert("Speaker", from: 600),
+    expert("Guest1", 750, 770),
+    expert("Guest2", 795, 815),
+    expert("Guest3", 835, 850),
+  ]
+  regulars = "A B C D E F".words().map(name => expert(name))
+  Meeting { start: 540, end: 880, experts: regulars + visitors, issues }
+}
+
+test "a long talk that has to come before three guests doesn't get the meeting refused" {
+  set_time_limit(120s)
+  day = day_with_a_talk()
+  meeting = Meeting { ..day, issues: day.issues.reversed() }
+  expect agenda.find_fault(meeting, agenda.by_topic(meeting)) is not none
+  expect make(meeting, search.default_width(meeting)).slots.size == 30
+}
+
+test "a long talk that has to come before three guests doesn't leave the old agenda unimproved" {
+  set_time_limit(120s)
+  meeting = day_with_a_talk()
+  expect agenda.find_fault(meeting, agenda.by_topic(meeting)) is none
+  plan = make(meeting, search.default_width(meeting))
+  expect 2 * attendance.total_waiting(meeting, plan.slots)
+    < attendance.total_waiting(meeting, plan.by_topic)
 }
