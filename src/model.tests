@@ -1,6 +1,6 @@
 // A slow and obvious answer, written from the spec's words. It shares no code with the search.
 import random
-import ./backlog { Issue }
+import ./backlog { Expert, Issue }
 import ./meeting { Meeting }
 import ./samples { expert, issue }
 
@@ -134,4 +134,39 @@ fn lower(edit least: Int?, to: Int) { least = min(least else to, to) }
 test "the two models agree" (seed: u64) {
   meeting = random_meeting(seed, issue_count: 5, most_spare: 5)
   expect least_waiting_by_table(meeting) == least_waiting(meeting)
+}
+
+// A large meeting that's built around a valid agenda, which is its issues in order and with no
+// pause. Some are long talks by speakers who come late, and some need a guest who has a short slot.
+pub fn crowded_meeting(seed: u64, issue_count: Int) -> Meeting {
+  var rng = random.new(seed), issues = List<Issue>(), experts = List<Expert>()
+  regulars = ["A", "B", "C", "D", "E", "F"]
+  talks = List.filled_by(1 + rng.below(3), _ => 1 + rng.below(issue_count))
+  grain = if rng.below(3) == 0 { 1 } else { 5 }
+  margin = 5 * rng.below(3)
+  start = 240
+  var now = start
+  for id in 1..=issue_count {
+    var minutes = (3 + rng.below(13)).round_up(grain)
+    var needed = regulars.filter(_ => rng.below(4) == 0).join(" ")
+    if talks.has(id) {
+      minutes = 45 + 15 * rng.below(4)
+      needed = "Speaker{id}"
+      experts.push(expert(needed, from: now - rng.below(180)))
+    } else if rng.below(5) == 0 {
+      needed.add(" Guest{id}")
+      experts.push(expert("Guest{id}", now - margin, now + minutes + margin))
+    }
+
+    discussions = issues.filter(it => it.vote_on is none)
+    target = if rng.below(10) == 0 { rng.choice(discussions)?.id } else { none }
+    issues.push(issue(id, minutes, needed, vote_on: target))
+    now += minutes
+  }
+
+  for name in regulars {
+    if issues.any(it => it.experts.has(name)) { experts.push(expert(name)) }
+  }
+
+  Meeting { start, end: now + rng.below(11), experts, issues }
 }

@@ -1,3 +1,4 @@
+import random
 import ./agenda
 import ./attendance
 import ./model
@@ -104,4 +105,31 @@ test "in meetings of up to 30 issues, its agenda is valid and has the waiting th
   }
 
   expect with_pauses > 20
+}
+
+// No claim covers what a search finds once it's cut short. This width is a small part of the
+// default for these meetings.
+test "a large meeting that can be held gets an agenda, with less waiting than one made by chance" {
+  set_time_limit(120s)
+  var refused = List<Int>()
+  for seed in 0..60 {
+    var meeting = model.crowded_meeting(u64(seed), issue_count: 25 + seed % 20)
+    by_chance = agenda.by_topic(meeting)
+    expect agenda.find_fault(meeting, by_chance) is none
+
+    // The search gets no hint from the order of the issues.
+    var rng = random.new(u64(seed)), issues = copy meeting.issues
+    rng.shuffle(edit issues)
+    meeting = Meeting { ..meeting, issues }
+
+    slots = least_waiting(meeting, 256).best else {
+      refused.push(seed)
+      continue
+    }
+
+    expect agenda.find_fault(meeting, slots) is none
+    expect attendance.total_waiting(meeting, slots) < attendance.total_waiting(meeting, by_chance)
+  }
+
+  expect refused == []
 }
