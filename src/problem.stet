@@ -171,6 +171,7 @@ pub data Outlook {
   present: BitSet,  // the experts who have joined, and are still needed
   present_count: Size,
   last_arrival: Minute,  // the latest time before which some item that's left can't start
+  minutes_left: Int,     // the length of the items that are left
   least_to_come: Int,    // The items that are left will add at least this much waiting.
   resume_by: Int,        // If the rest starts after this, some item will miss its deadline.
 }
@@ -235,7 +236,15 @@ pub fn Problem.outlook(self, held: BitSet) -> Outlook {
   for expert in 0..@expert_count { present_count += Int(joined.has(expert)) }
 
   least_to_come = @least_to_come(held, joined)
-  outlook = Outlook { present: joined, present_count, last_arrival, least_to_come, resume_by }
+  outlook = Outlook {
+    present: joined,
+    present_count,
+    last_arrival,
+    minutes_left,
+    least_to_come,
+    resume_by,
+  }
+
   prove every rest: Course {
     if @can_finish(held, rest.now, rest.left) { @foresees(outlook, rest.now, rest.left) }
   } by {

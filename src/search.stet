@@ -137,7 +137,7 @@ fn keep_most_promising(edit layer: List<Rivals>, width: Width) {
 
   claim if layer.size >= old layer.size { is_permutation(layer, old layer) }
 
-  layer.sort_by(rivals => rivals.promise())
+  rank(edit layer)
   var sets: Size = 0, drafts = 0
   while sets < layer.size and drafts < width {
     drafts += layer[sets].drafts.size
@@ -145,6 +145,21 @@ fn keep_most_promising(edit layer: List<Rivals>, width: Width) {
   }
 
   layer.truncate(sets)
+}
+
+// A set that has put off its long items has less waiting so far, but may have nowhere left to put
+// them, and such sets could fill the whole width. So a set only competes with those that have as
+// many minutes left. The best of each such group come first, then the second best, and so on.
+fn rank(edit layer: List<Rivals>) {
+  claim is_permutation(layer, old layer)
+
+  layer.sort_by(rivals => rivals.promise())
+  var places = Map<Int, Int>()
+  layer.sort_by(rivals => {
+    edit place = places.get_or_insert(rivals.outlook.minutes_left, 0)
+    place += 1
+    place
+  })
 }
 
 fn nothing_held(problem: Problem) -> Rivals {
