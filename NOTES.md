@@ -4,7 +4,8 @@
 SPEC.md is a brief, so these were decided without the owner.
 
 - **May an agenda have pauses?** Yes, and it may begin late, since otherwise an expert who arrives late could make a meeting impossible. A pause counts as waiting for everyone who has joined and can't leave yet.
-- **What is the old agenda?** The old module's order, run without pauses from the start of the meeting. If that isn't valid, its waiting is still shown, but the new agenda may have more.
+- **What is the old agenda?** The old module's order, run without pauses from the start of the meeting. If that isn't valid, its waiting is still shown, but the new agenda may have more. That's so even if the old order would only need a late start or a break: in a meeting too large to search in full, the new agenda can have a little more waiting than that would.
+- **May a large meeting get no answer?** Yes. From about 25 issues the search may be cut short, and if it has then found nothing, the command exits with 4. That also happens to a meeting that's impossible for a reason other than overbooking, as when a long talk fits in no gap between guests, and then no `--width` finds an agenda. The alternative is to search on until it's sure, with no limit on time.
 - **What if the selected issues can't all be held?** The old selection knows nothing of availability. The command keeps that selection, so it refuses and drops nothing.
 - **Can an expert be away in the middle?** No. Experts stay from their first item through their last, so each is available for one stretch of time.
 - **Can a meeting pass midnight?** No. Times are whole minutes of one day, on one clock.

@@ -30,14 +30,14 @@ You need Stet, Go 1.23 or later, and a C compiler. Keep tmp/main.foreign beside 
     Waiting in this order: 40 minutes (the least possible)
     Waiting sorted by topic: 230 minutes (#11 #14 #13 #16 #12 #15 #17 #19)
 
-A meeting of up to about 20 issues is usually searched in full within a second. A larger one gets the best agenda found in a few seconds, and the output says so. `--width N` sets how many partial agendas are kept at each step, and so trades time and memory for a wider search. The default is about 14,000 for 30 issues. A day of 1,440 one-minute issues takes half a minute, or more if each needs many experts.
+A meeting of up to about 20 issues is usually searched in full within a second. A larger one gets the best agenda found in five to ten seconds, and the output says so. `--width N` sets how many partial agendas are kept at each step, and so trades time and memory for a wider search. The default is about 14,000 for 30 issues. A day of 1,440 one-minute issues takes half a minute, or several minutes if each needs dozens of experts.
 
 | Exit code | Meaning |
 |-|-|
 | 1 | No valid agenda exists. The message names the issues that don't fit, where it can. |
 | 2 | The input or an option is wrong. |
 | 3 | The output couldn't be written. |
-| 4 | No valid agenda was found, but a larger `--width` might find one. |
+| 4 | No valid agenda was found, but the search was cut short. A larger `--width` might find one, or there may be none. |
 | 5 | The old module's selection was wrong. |
 
 ## The input
@@ -68,7 +68,7 @@ The run also checks that the search's agenda has just the waiting that the searc
 - If the waiting is called "the least possible", no valid agenda has less, in any order and with any pauses. So nothing that the search drops, because it's beaten, too late or bound to wait too long, could have done better. This rests on the checks above.
 - The command only exits with 1 if no agenda is valid.
 - If a refusal names issues, they're different issues of this meeting, the minutes are their total, and that doesn't fit between the two times. None of them can start before the first time, given the meeting's hours and its experts' times. None can end after the second, given those and the time that a vote on it needs.
-- If the old agenda is valid, the meeting is never refused, and the total waiting is no more than the old agenda's.
+- If the old agenda is valid, the meeting is never refused, and the total waiting is no more than the old agenda's. The old agenda is the order by topic, from the start of the meeting and with no pause.
 - The meeting has just the issues that the old module returned, and every listed expert whom they need. If that selection is refused, the command exits with 5.
 - An expert's joining and leaving times are the start of their first item and the end of their last. Their waiting is the sum of the gaps between their items.
 
@@ -76,6 +76,7 @@ The proofs start from the file as it was read. They stop at the figures that are
 
 **Only tested**
 - That the search passes its checks, and that it's complete on ordinary meetings and says so. Up to 7 issues, it's compared with a model that tries every order and every pause, and up to 14 with an exact table. On larger meetings, only its checks and the rules are tried.
+- That a search which is cut short finds an agenda if there is one. It can miss one. It's tried on drawn meetings of 25 to 44 issues that are known to have one, with long talks and guests who have short slots.
 - That a refusal names issues whenever some don't fit between two times.
 - The Go module and the call to it. The selection and the order by topic are compared with a model on drawn backlogs.
 - That a wrong selection is refused, as when it has a vote whose discussion is neither done nor selected. A run doesn't notice one that only leaves out an issue, or is in the wrong order.
