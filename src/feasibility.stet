@@ -1,0 +1,93 @@
+// Whether a meeting has any valid agenda, however much waiting it has. `--fit` asks this thousands
+// of times, which the search for the least waiting is far too slow for.
+//
+// It tries the agenda that always takes the most urgent issue next. If that runs late, some less
+// urgent issue was in the way, and the search goes on once with that issue earlier and once with it
+// later. This is Carlier's method for scheduling one machine.
+import random
+import ./agenda { Slot }
+import ./meeting { Meeting }
+import ./problem { Problem }
+import ./search { Width }
+import ./windows as narrowing { Window }
+
+pub type Answer = possible(List<Slot>) | impossible | cut_short
+
+// Makes at most `width` tries.
+pub fn check(meeting: Meeting, width: Width) -> Answer {
+  var untried: List<List<Window>> = [windows_of(Problem(meeting))]
+  var rng = random.new(0)  // The seed is fixed, so that a meeting always gets the same answer.
+  for _ in 0..width {
+    var windows = untried.pop() else break
+    if not narrowing.narrow(edit windows) {
+      // Going back just to the latest choice could spend the whole width under one early mistake.
+      if not untried.is_empty() { untried.swap(rng.below(untried.size), untried.size - 1) }
+      continue
+    }
+
+    turns = most_urgent_first(windows)
+    late = turns.find_where(turn => turn.end > windows[turn.at].until)
+      else return :possible(timed(meeting, turns))
+
+    untried.append(split(windows, obstacle(windows, turns[..late + 1])))
+  }
+
+  if untried.is_empty() { :impossible } else { :cut_short }
+}
+
+fn windows_of(problem: Problem) -> List<Window> {
+  problem.items.map(item => Window {
+    minutes: item.minutes,
+    from: item.earliest_start,
+    until: item.latest_end,
+    discussion: item.discussion,
+  })
+}
+
+// A window's position, and when its issue ends.
+data Turn { at: Size, end: Int }
+
+// In narrowed windows a discussion is ready sooner than its vote and is more urgent, so it's first.
+fn most_urgent_first(windows: [Window]) -> List<Turn> {
+  var left = List.filled_by(windows.size, at => Size(at))
+  left.sort_by(at => (windows[at].until, -windows[at].minutes))  // Short ones fill gaps later.
+  var turns = List<Turn>(), now = 0
+  while left.min_by(at => windows[at].from) is some(first_ready) {
+    now = max(now, windows[first_ready].from)
+    next = left.find_where(at => windows[at].from <= now) else panic("one is ready by now")
+    at = left.remove(next)
+    now += windows[at].minutes
+    turns.push(Turn { at, end: now })
+  }
+
+  turns
+}
+
+// The last of these turns ends too late. Returns the nearest one before it that's less urgent, with
+// the time by which that would have had to end.
+fn obstacle(windows: [Window], turns: [Turn]) -> Turn {
+  late = turns[turns.size - 1]
+  deadline = windows[late.at].until
+  found = turns.last_where(turn => windows[turn.at].until > deadline)
+    else panic("narrowing finds any issues that are too long for the time that they share")
+  Turn { at: found.at, end: found.end - (late.end - deadline) }
+}
+
+// Either the issue ends by that time, or it ends after it.
+fn split(windows: [Window], turn: Turn) -> List<List<Window>> {
+  var earlier = copy windows, later = copy windows
+  earlier[turn.at].until = turn.end
+  later[turn.at].from = turn.end + 1 - windows[turn.at].minutes
+  [later, earlier]
+}
+
+// It isn't proved that these turns make a valid agenda, so that's checked here.
+fn timed(meeting: Meeting, turns: [Turn]) -> List<Slot> {
+  slots = turns.map(turn => {
+    issue = meeting.issues[turn.at]
+    Slot { issue, start: turn.end - issue.minutes, end: turn.end }
+  })
+
+  if agenda.find_fault(meeting, slots) is some(fault) { panic("the agenda isn't valid: {fault}") }
+  slots
+}

@@ -1,0 +1,49 @@
+import ./backlog { Issue }
+import ./model
+import ./samples { expert, issue }
+
+// Two guests leave gaps of 12, 12 and 6 minutes, and the other issues take 30 in all.
+fn with_gaps(lengths: [Int]) -> Meeting {
+  var issues: List<Issue> = [issue(1, 5, "Ana"), issue(2, 5, "Bo")]
+  for minutes in lengths { issues.push(issue(issues.size + 1, minutes, "")) }
+  Meeting { start: 0, end: 40, experts: [expert("Ana", 12, 17), expert("Bo", 29, 34)], issues }
+}
+
+test "issues have to fit in the gaps, and not just in the total time" {
+  expect check(with_gaps([5, 5, 6, 7, 7]), 1000) is :possible(_)
+  expect check(with_gaps([5, 5, 5, 5, 5, 5]), 1000) is :impossible
+}
+
+test "a search that's cut short doesn't say either way" {
+  expect check(with_gaps([5, 5, 6, 7, 7]), 1) is :cut_short
+  expect check(with_gaps([5, 5, 5, 5, 5, 5]), 1) is :cut_short
+}
+
+test "a meeting with no issues can be held" {
+  expect check(Meeting { start: 0, end: 1, experts: [], issues: [] }, 1) == :possible([])
+}
+
+test "the answer is the model's, and a narrow search never gives the opposite" {
+  var impossible = 0, cut_short = 0
+  for seed in 0..1500 {
+    meeting = model.random_meeting(u64(seed), issue_count: 1 + seed % 9, most_spare: 4)
+    is_possible = model.least_waiting_by_table(meeting) is not none
+    answer = check(meeting, 1000)
+    expect if is_possible { answer is :possible(_) } else { answer is :impossible }
+    if not is_possible { impossible += 1 }
+
+    narrow = check(meeting, 1)
+    expect narrow == answer or narrow is :cut_short
+    if narrow is :cut_short { cut_short += 1 }
+  }
+
+  expect 300 < impossible < 1200 and cut_short > 0
+}
+
+test "an agenda is found for large meetings that are known to have one" {
+  for seed in 0..200 {
+    day = model.crowded_meeting(u64(seed), issue_count: 25 + seed % 40)
+    meeting = Meeting { ..day, issues: day.issues.reversed() }
+    expect check(meeting, search.default_width(meeting)) is :possible(_)
+  }
+}
