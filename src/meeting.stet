@@ -59,6 +59,6 @@ fn entry_for(issue: Issue) -> Entry {
 }
 
 // A discussion that's neither done nor selected would come after its vote, at some later meeting.
-fn lacks_discussion(issue: Issue, selected: [Id], by_id: Map<Id, Issue>) -> Bool {
+pub fn lacks_discussion(issue: Issue, selected: [Id], by_id: Map<Id, Issue>) -> Bool {
   issue.vote_on is some(id) and not selected.has(id) and by_id.get(id)?.status != :done
 }

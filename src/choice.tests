@@ -1,0 +1,83 @@
+import ./backlog { Expert }
+import ./clock { Time }
+import ./samples { expert, issue }
+
+fn an_hour(experts: List<Expert>, issues: List<Issue>) -> Backlog {
+  Backlog { start: Time { minute: 0 }, end: Time { minute: 60 }, experts, issues }
+}
+
+fn numbers(issues: [Issue]) -> Text { issues.map(it => "#{it.id}").join(" ") }
+
+// The issues that were taken, and then a line for each that was left out.
+fn summary(choice: Choice) -> List<Text> {
+  [numbers(choice.taken)] + choice.left_out.map(left => match left.reason {
+    :clash(others) => "#{left.issue.id} clash({numbers(others)})"
+    :needs(id) => "#{left.issue.id} needs #{id}"
+    :no_time => "#{left.issue.id} no time"
+    :not_found => "#{left.issue.id} not found"
+  })
+}
+
+fn chosen(experts: List<Expert>, issues: List<Issue>, width: Width? = none) -> List<Text> {
+  summary(choose(an_hour(experts, issues), width, known: []))
+}
+
+test "an issue that can't be held leaves its minutes for later ones" {
+  issues = [issue(1, 40, "Ana"), issue(2, 40, ""), issue(3, 21, "Ana"), issue(4, 20, "")]
+  expect chosen([expert("Ana", from: 60)], issues) == ["#2 #4", "#1 clash()", "#3 no time"]
+}
+
+test "turns go by priority, however large, and then by number" {
+  issues = [(4, 0), (1, Int.min_value()), (3, 0), (2, Int.max_value())].map(((id, priority)) => {
+    Issue { ..issue(id, 20, ""), priority }
+  })
+
+  expect chosen([], issues) == ["#2 #3 #4", "#1 no time"]
+}
+
+test "a clash names the issues that remain when the earliest are dropped first" {
+  issues = [issue(1, 10, "Ana"), issue(2, 5, ""), issue(3, 10, "Ana"), issue(4, 25, "Ana")]
+  expect chosen([expert("Ana", from: 30)], issues) == ["#1 #2 #3", "#4 clash(#3)"]
+}
+
+test "a vote that's left out keeps the reason from its turn, if its discussion is taken later" {
+  experts = [expert("Ana", until: 30), expert("Bo", from: 20)]
+  vote = issue(1, 5, "Ana", vote_on: 2)
+  expect chosen(experts, [vote, issue(2, 20, "Bo")]) == ["#2", "#1 clash(#2)"]
+  expect chosen(experts, [vote, issue(2, 56, "")]) == ["#2", "#1 no time"]
+  expect chosen(experts, [vote, issue(2, 41, "Bo")]) == ["", "#1 needs #2", "#2 clash()"]
+}
+
+test "a vote needs a deferred discussion first, but not one that's done" {
+  vote = issue(2, 5, "", vote_on: 1)
+  expect chosen([], [Issue { ..issue(1, 5, ""), status: :deferred }, vote]) == ["", "#2 needs #1"]
+  expect chosen([], [Issue { ..issue(1, 5, ""), status: :done }, vote]) == ["#2"]
+}
+
+// Ana's slot leaves two gaps of 12 minutes, and a first try starts a third issue just before it.
+fn with_gaps() -> Backlog {
+  issues = [issue(1, 5, "Ana"), issue(2, 6, ""), issue(3, 5, ""), issue(4, 4, ""), issue(5, 8, "")]
+  Backlog {
+    ..an_hour([expert("Ana", 12, 17)], issues + [issue(6, 1, "")]),
+    end: Time { minute: 29 },
+  }
+}
+
+test "an issue whose search is cut short is left out as not found, unless an agenda is known" {
+  expect summary(choose(with_gaps(), 1, known: []))
+    == ["#1 #2 #3 #6", "#4 not found", "#5 not found"]
+  whole = choose(with_gaps(), none, known: [])
+  expect summary(whole) == ["#1 #2 #3 #4 #5 #6"]
+  expect choose(with_gaps(), 1, known: whole.slots) == whole
+}
+
+test "a discussion whose own search was cut short isn't listed if a vote then brings it along" {
+  day = with_gaps()
+  backlog = Backlog {
+    ..day,
+    experts: day.experts + [expert("Bo", until: 6)],
+    issues: day.issues[..4] + [issue(5, 2, "Bo", vote_on: 4)],
+  }
+
+  expect summary(choose(backlog, 1, known: [])) == ["#1 #2 #3 #4 #5"]
+}
