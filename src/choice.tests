@@ -1,5 +1,6 @@
 import ./backlog { Expert }
 import ./clock { Time }
+import ./model
 import ./samples { expert, issue }
 
 fn an_hour(experts: List<Expert>, issues: List<Issue>) -> Backlog {
@@ -80,4 +81,37 @@ test "a discussion whose own search was cut short isn't listed if a vote then br
   }
 
   expect summary(choose(backlog, 1, known: [])) == ["#1 #2 #3 #4 #5"]
+}
+
+test "the issues and the reasons are the model's" {
+  var kinds = Map<Text, Int>()
+  for seed in 0..1000 {
+    backlog = model.random_backlog(u64(seed), issue_count: 1 + seed % 10)
+    choice = choose(backlog, none, known: [])
+    expect (choice.taken, choice.left_out) == model.fit(backlog)
+    for left in choice.left_out {
+      kinds.increment(match left.reason {
+        :clash(others) => "clash with {min(others.size, 2)}"
+        :needs(_) => "needs"
+        :no_time | :not_found => "no time"
+      })
+    }
+  }
+
+  expect kinds.size == 5 and kinds.all((_, count) => count > 30)
+}
+
+// If a later issue had any part in an earlier one's fate, removing it could change that fate.
+test "at any width, no issue is left out for the sake of one whose turn is later" (seed: u64) {
+  backlog = model.random_backlog(seed, issue_count: 12)
+  early = backlog.issues.filter(it => it.priority > 0)
+  kept = backlog.issues.filter(it => early.has(it) or early.any(vote => vote.vote_on == it.id))
+  width = each(1, 1000)
+  expect early_left_out(backlog, width)
+    == early_left_out(Backlog { ..backlog, issues: kept }, width)
+}
+
+fn early_left_out(backlog: Backlog, width: Width) -> List<Id> {
+  left_out = choose(backlog, width, known: []).left_out.map(left => left.issue)
+  left_out.filter(it => it.priority > 0).map(it => it.id)
 }

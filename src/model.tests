@@ -1,6 +1,8 @@
 // A slow and obvious answer, written from the spec's words. It shares no code with the search.
 import random
-import ./backlog { Expert, Issue }
+import ./backlog { Backlog, Expert, Issue, Status }
+import ./choice { LeftOut, Reason }
+import ./clock { Time }
 import ./meeting { Meeting }
 import ./samples { expert, issue }
 
@@ -169,4 +171,63 @@ pub fn crowded_meeting(seed: u64, issue_count: Int) -> Meeting {
   }
 
   Meeting { start, end: now + rng.below(11), experts, issues }
+}
+
+// A backlog with more than its meeting has time for, tied priorities, and every status.
+pub fn random_backlog(seed: u64, issue_count: Int) -> Backlog {
+  drawn = random_meeting(seed, issue_count, most_spare: 0)
+  var rng = random.new(seed +% 1)
+  statuses = [Status.open, :open, :open, :open, :open, :open, :deferred, :done]
+  issues = drawn.issues.map(it => {
+    Issue { ..it, priority: rng.below(3), status: statuses[rng.below(statuses.size)] }
+  })
+
+  end = drawn.end - rng.below((drawn.end - drawn.start) / 2 + 1)
+  Backlog {
+    start: Time { minute: drawn.start },
+    end: Time { minute: end },
+    experts: drawn.experts,
+    issues,
+  }
+}
+
+pub fn can_hold(backlog: Backlog, issues: List<Issue>) -> Bool {
+  Backlog { start, end, experts, .. } = backlog
+  least_waiting_by_table(Meeting { start: start.minute, end: end.minute, experts, issues })
+    is not none
+}
+
+// What `--fit` takes and leaves out, in the ticket's words, if no search is ever cut short.
+pub fn fit(backlog: Backlog) -> (List<Issue>, List<LeftOut>) {
+  open = backlog.issues.filter(it => it.status == :open)
+  turns = open.sorted_by(it => it.id).sorted_by(it => -it.priority)
+  var taken = List<Issue>(), reasons = Map<Int, Reason>()
+  for next in turns {
+    wanted = backlog.issues.filter(it => next.vote_on == it.id and it.status != :done)
+    if taken.has(next) or wanted.any(it => it.status == :deferred) { continue }
+    others = taken + wanted.filter(it => not taken.has(it))
+    if (others + [next]).sum(it => it.minutes) > backlog.end.minute - backlog.start.minute {
+      reasons[next.id] = :no_time
+    } else if can_hold(backlog, others + [next]) {
+      taken = others + [next]
+    } else {
+      reasons[next.id] = :clash(remaining(backlog, [next], others))
+    }
+  }
+
+  left_out = turns.filter(it => not taken.has(it)).map(left => {
+    missing = backlog.issues
+      .filter(it => left.vote_on == it.id and it.status != :done and not taken.has(it))
+    reason = if missing.first() is some(it) { Reason.needs(it.id) } else { reasons[left.id] }
+    LeftOut { issue: left, reason }
+  })
+
+  (taken, left_out)
+}
+
+// Which of `undecided` can't be dropped. If the first issue can't be held alone, that's none.
+fn remaining(backlog: Backlog, kept: List<Issue>, undecided: [Issue]) -> List<Issue> {
+  first = undecided.first() else return kept[1..]
+  is_needed = can_hold(backlog, kept + undecided[1..])
+  remaining(backlog, if is_needed { kept + [first] } else { kept }, undecided[1..])
 }
