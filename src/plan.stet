@@ -56,6 +56,20 @@ pub fn make(meeting: Meeting, width: Width) -> Plan {
   Plan { meeting, slots, by_topic, is_least: is_complete or nobody_waits(meeting, slots) }
 }
 
+// For a meeting that's known to have a valid agenda, which is used if the search finds none.
+pub fn make_or_keep(meeting: Meeting, width: Width, known: List<Slot>) -> Plan {
+  claim result.meeting == meeting
+
+  make(meeting, width) catch _ {
+    if agenda.find_fault(meeting, known) is some(fault) {
+      panic("the known agenda isn't valid: {fault}")
+    }
+
+    by_topic = agenda.by_topic(meeting)
+    Plan { meeting, slots: known, by_topic, is_least: nobody_waits(meeting, known) }
+  }
+}
+
 fn nobody_waits(meeting: Meeting, slots: [Slot]) -> Bool {
   claim if result { attendance.has_least_waiting(meeting, slots) }
 

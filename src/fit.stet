@@ -1,0 +1,44 @@
+// What `--fit` does: it defers the issues that can't be held, and plans the meeting as usual.
+import ./agenda { Slot }
+import ./backlog { Backlog, Issue }
+import ./choice as choices { Choice, LeftOut }
+import ./feasibility
+import ./meeting { BadSelection, Meeting }
+import ./plan { Plan }
+import ./search { Width }
+
+pub data Fitted { plan: Plan, left_out: List<LeftOut> }
+
+pub fn make(backlog: Backlog, width: Width?) -> Fitted {
+  known = usual_agenda(meeting.select(backlog), width)
+  Choice { taken, slots, left_out } = choices.choose(backlog, width, known)
+
+  selected = meeting.select(deferring(backlog, left_out))
+  if not taken.all(issue => selected.issues.has(issue)) { fail BadSelection {} }
+  own_slots = slots.filter(slot => taken.has(slot.issue))
+  chosen = plan.make_or_keep(selected, width else search.default_width(selected), own_slots)
+  Fitted { plan: chosen, left_out }
+}
+
+// A meeting that gets an agenda without `--fit` has to keep all of its issues. Either search can be
+// cut short where the other isn't, so this only returns no slots if neither finds an agenda.
+fn usual_agenda(selected: Meeting, given_width: Width?) -> List<Slot> {
+  width = given_width else search.default_width(selected)
+  match feasibility.check(selected, width) {
+    :possible(slots) => slots
+    :impossible => []
+    :cut_short => {
+      usual = plan.make(selected, width) catch _ { return [] }
+      usual.slots
+    }
+  }
+}
+
+fn deferring(backlog: Backlog, left_out: [LeftOut]) -> Backlog {
+  ids = Set.of(left_out.map(left => left.issue.id))
+  issues = backlog.issues.map(issue => {
+    if ids.has(issue.id) { Issue { ..issue, status: :deferred } } else { issue }
+  })
+
+  Backlog { ..backlog, issues }
+}

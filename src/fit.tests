@@ -1,0 +1,66 @@
+// These call the real Go module.
+import ./clock { Time }
+import ./legacy { Legacy }
+import ./model
+import ./samples { expert, issue }
+
+fn usual_plan(backlog: Backlog, width: Width) -> Plan? {
+  selected = meeting.select(backlog)
+  plan.make(selected, width) catch _ { none }
+}
+
+test "at any width, the plan is the usual one for the issues that aren't left out" {
+  for seed in 0..400 {
+    backlog = model.random_backlog(u64(seed), issue_count: 1 + seed % 16)
+    for width in [1, 2, 100] {
+      fitted = make(backlog, width)
+      listed = fitted.left_out.map(left => left.issue.id)
+      held = fitted.plan.slots.map(slot => slot.issue.id)
+      open = backlog.issues.filter(it => it.status == :open).map(it => it.id)
+      expect (listed + held).sorted() == open.sorted()
+
+      issues = backlog.issues.map(it => {
+        Issue { ..it, status: if listed.has(it.id) { :deferred } else { it.status } }
+      })
+
+      if usual_plan(Backlog { ..backlog, issues }, width) is some(same) {
+        expect fitted.plan == same
+      }
+
+      if usual_plan(backlog, width) is some(same) { expect fitted.plan == same }
+    }
+  }
+}
+
+// Ana's slot is from minute 10 to minute 20.
+fn around_a_guest(end: Int, lengths: [Int]) -> Backlog {
+  var issues: List<Issue> = [issue(1, 10, "Ana")]
+  for minutes in lengths { issues.push(issue(issues.size + 1, minutes, "")) }
+  Backlog {
+    start: Time { minute: 0 },
+    end: Time { minute: end },
+    experts: [expert("Ana", 10, 20)],
+    issues,
+  }
+}
+
+test "a meeting that gets an agenda keeps it, even if the quick search is cut short" {
+  backlog = around_a_guest(35, [5, 5, 8, 7])
+  expect feasibility.check(meeting.select(backlog), 1) is :cut_short
+  fitted = make(backlog, 1)
+  expect fitted.left_out.is_empty() and fitted.plan == usual_plan(backlog, 1)
+}
+
+test "if the search for less waiting finds no agenda, the one from choosing is kept" {
+  backlog = around_a_guest(36, [8, 10, 8])
+  expect usual_plan(backlog, 1) is none
+  fitted = make(backlog, 1)
+  expect fitted.left_out.is_empty()
+  expect fitted.plan.slots.map(slot => slot.issue.id) == [3, 1, 2, 4]
+}
+
+test "an issue that was taken can't be lost by the old module" {
+  Legacy.agenda.answer_next([1, 2])
+  Legacy.agenda.answer_next([1])
+  expect make(around_a_guest(30, [10]), none) fails BadSelection {}
+}
