@@ -1,11 +1,12 @@
-// agenda [FILE] [--width N]
+// agenda [FILE] [--fit] [--width N]
 //
 // Reads a working group's experts and issues, and prints a timed agenda for its next meeting.
 import cli
 import io
 import system
 import ./agenda
-import ./backlog
+import ./backlog { Backlog }
+import ./fit
 import ./meeting
 import ./plan
 import ./report
@@ -14,6 +15,7 @@ import ./search
 // Orders the issues in FILE, or on standard input, so that experts spend less time waiting.
 data Options {
   file: cli.File?,
+  fit: Bool,             // put off the issues that can't be held, and say why
   width: search.Width?,  // keep about N partial agendas at each step of the search
 }
 
@@ -34,10 +36,21 @@ fn run(options: Options) {
     fail Failure { trouble: :bad_input, message: "{e}" }
   }
 
-  selected = meeting.select(group) catch _ {
+  text = report_for(group, options) catch meeting.BadSelection(_) {
     fail Failure { trouble: :bad_selection, message: "the old module's selection is wrong" }
   }
 
+  io.with_stdout(add => add(text)) catch e {
+    fail Failure { trouble: :output_lost, message: "the output is incomplete: {e}" }
+  }
+}
+
+fn report_for(group: Backlog, options: Options) -> Text {
+  if options.fit {
+    return report.render_fitted(group, fit.make(group, options.width))
+  }
+
+  selected = meeting.select(group)
   width = options.width else search.default_width(selected)
   chosen = plan.make(selected, width) catch e {
     fail match e {
@@ -50,9 +63,7 @@ fn run(options: Options) {
     }
   }
 
-  io.with_stdout(add => add(report.render(chosen))) catch e {
-    fail Failure { trouble: :output_lost, message: "the output is incomplete: {e}" }
-  }
+  report.render(chosen)
 }
 
 fn main() -> u8 {

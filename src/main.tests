@@ -124,5 +124,72 @@ test "a wrong selection by the old module ends with 5, and prints no agenda" wit
   with_tool(() => {
     Legacy.agenda.answer_next([11, 20])  // #20 is done.
     expect run_command("styles.json") == CommandResult { exit_code: 5, stderr }
+    Legacy.agenda.answer_next([11, 20])
+    expect run_command("styles.json --fit") == CommandResult { exit_code: 5, stderr }
+  })
+}
+
+const fit_examples = embed "../examples/fit/"
+
+fn fit_example(wanted: Str) -> Text {
+  (_, contents) = fit_examples.first_where(((name, _)) => name == wanted) else panic("no example")
+  contents.utf8_lossy()
+}
+
+test "--fit prints the agenda of what can be held, and why the rest is left out" with scenarios {
+  name =
+    each("absent_expert", "clashes", "vote_clash", "guest", "nothing_taken", "nothing_left_out")
+  input = fit_example("{name}.json")
+  stdout = fit_example("{name}.txt")
+  with_tool(() => {
+    expect run_command("--fit", input: input) == CommandResult { stdout }
+    expect run_command("--fit --width 1000", input: input) == CommandResult { stdout }
+  })
+}
+
+test "--fit only adds its list to a meeting that already gets an agenda" with scenarios {
+  stdout = "{styles_agenda}\nLeft out  Title    Why\n#18       Masonry  no time left\n"
+  with_tool(() => {
+    expect run_command("--fit styles.json") == CommandResult { stdout }
+    expect run_command("styles.json --fit") == CommandResult { stdout }
+  })
+}
+
+test "--fit says when a search was cut short, and still prints an agenda" with scenarios {
+  with_tool(() => {
+    expect run_command("--fit --width 1", input: tight).stdout.contains("09:10-09:20  #3")
+    narrow = run_command("--fit --width 1", input: gaps)
+    expect narrow.exit_code == 0
+    expect narrow.stdout.ends_with("#4        D      no agenda was found: try a larger --width\n")
+    expect run_command("--fit", input: gaps).stdout
+      .ends_with("#4        D      can't be held with #1 #2 #3: Ana from 09:10 until 09:20\n")
+  })
+}
+
+// Only one of the other issues fits on each side of #1.
+const gaps = """
+  \{"start": "09:00", "end": "09:30",
+   "experts": [\{"name": "Ana", "from": "09:10", "until": "09:20"}],
+   "issues": [
+    \{"id": 1, "title": "A", "topic": "T", "minutes": 10, "experts": ["Ana"]},
+    \{"id": 2, "title": "B", "topic": "T", "minutes": 6, "experts": []},
+    \{"id": 3, "title": "C", "topic": "T", "minutes": 6, "experts": []},
+    \{"id": 4, "title": "D", "topic": "T", "minutes": 6, "experts": []}]}
+  """
+
+test "a reason gives only the times that are inside the meeting's hours" with scenarios {
+  input = fit_example("absent_expert.json")
+    .replace(`"from": "08:00", "until": "12:00"`, `"from": "09:00", "until": "10:00"`)
+    .replace(`"from": "14:00"`, `"from": "09:36", "until": "10:00"`)
+  with_tool(() => {
+    expect run_command("--fit", input: input).stdout.contains("can't be held: Dara from 09:36\n")
+  })
+}
+
+test "nothing in the list can send control codes to the terminal" with scenarios {
+  input = fit_example("nothing_taken.json").replace("Eli", `E\u001b\n`).replace("Mas", `\u001b`)
+  with_tool(() => {
+    printed = run_command("--fit", input: input).stdout
+    expect printed.contains("E\u{fffd}\u{fffd} until") and printed.contains("\u{fffd}onry")
   })
 }

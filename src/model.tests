@@ -216,8 +216,9 @@ pub fn fit(backlog: Backlog) -> (List<Issue>, List<LeftOut>) {
   }
 
   left_out = turns.filter(it => not taken.has(it)).map(left => {
-    missing = backlog.issues
-      .filter(it => left.vote_on == it.id and it.status != :done and not taken.has(it))
+    missing = backlog.issues.filter(
+      it => left.vote_on == it.id and it.status != :done and not taken.has(it)
+    )
     reason = if missing.first() is some(it) { Reason.needs(it.id) } else { reasons[left.id] }
     LeftOut { issue: left, reason }
   })

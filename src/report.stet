@@ -3,7 +3,10 @@ import printf
 import unicode
 import ./agenda { Slot }
 import ./attendance
+import ./backlog { Backlog, Expert, Issue }
+import ./choice { LeftOut }
 import ./clock { Minute }
+import ./fit { Fitted }
 import ./limits { Overbooking }
 import ./plan { Plan }
 
@@ -20,17 +23,20 @@ fn timetable(slots: [Slot]) -> Text {
     }
 
     issue = slot.issue
-    title = if issue.vote_on is some(id) { "{issue.title} (vote on #{id})" } else { issue.title }
     rows.push([
       span(slot.start, slot.end),
       "#{issue.id}",
       issue.topic,
-      title,
+      title(issue),
       issue.experts.join(", "),
     ])
   }
 
   unicode.format_table(rows, [])
+}
+
+fn title(issue: Issue) -> Text {
+  if issue.vote_on is some(id) { "{issue.title} (vote on #{id})" } else { issue.title }
 }
 
 fn stays(plan: Plan) -> Text {
@@ -75,6 +81,45 @@ fn totals(plan: Plan) -> Text {
   }
 
   text
+}
+
+pub fn render_fitted(backlog: Backlog, fitted: Fitted) -> Text {
+  if fitted.left_out.is_empty() { return render(fitted.plan) }
+  var rows: List<List<Text>> = [["Left out", "Title", "Why"]]
+  for left in fitted.left_out {
+    rows.push(["#{left.issue.id}", title(left.issue), why_left_out(backlog, left)])
+  }
+
+  "{render(fitted.plan)}\n{unicode.format_table(rows, [])}"
+}
+
+fn why_left_out(backlog: Backlog, left: LeftOut) -> Text {
+  match left.reason {
+    :needs(discussion) => "needs #{discussion} first"
+    :no_time => "no time left"
+    :clash(others) => clash(backlog, left.issue, others)
+    :not_found => "no agenda was found: try a larger --width"
+  }
+}
+
+fn clash(backlog: Backlog, issue: Issue, others: [Issue]) -> Text {
+  needed = Set.of(issue.experts + others.flat_map(other => other.experts))
+  part_timers = backlog.experts
+    .filter(expert => needed.has(expert.name))
+    .filter_map(expert => part_time(backlog, expert))
+    .join(", ")
+
+  if others.is_empty() { return "can't be held: {part_timers}" }
+  numbers = others.map(other => other.id).sorted().map(id => "#{id}").join(" ")
+  "can't be held with {numbers}: {part_timers}"
+}
+
+// Returns none for an expert who's available for the whole meeting.
+fn part_time(backlog: Backlog, expert: Expert) -> Text? {
+  var times = ""
+  if expert.from.minute > backlog.start.minute { times.add(" from {expert.from}") }
+  if expert.until.minute < backlog.end.minute { times.add(" until {expert.until}") }
+  if times.is_empty() { none } else { "{expert.name}{times}" }
 }
 
 pub fn explain(overbooking: Overbooking) -> Text {
