@@ -52,18 +52,21 @@ fn report_for(group: Backlog, options: Options) -> Text {
 
   selected = meeting.select(group)
   width = options.width else search.default_width(selected)
-  chosen = plan.make(selected, width) catch e {
-    fail match e {
-      :overbooked(why) => Failure { trouble: :impossible, message: report.explain(why) }
-      :impossible => Failure { trouble: :impossible, message: "no agenda fits the experts' times" }
-      :not_found => Failure {
-        trouble: :not_found,
-        message: "no valid agenda was found, but there may be one: try a --width above {width}",
-      }
-    }
+  chosen = plan.make(selected, width) catch e { fail refusal(e, width) }
+  report.render(chosen)
+}
+
+fn refusal(reason: plan.NoPlan, width: search.Width) -> Failure {
+  message = match reason {
+    :overbooked(why) => report.explain(why)
+    :impossible => "no agenda fits the experts' times"
+    :not_found => "no valid agenda was found, but there may be one: try a --width above {width}"
   }
 
-  report.render(chosen)
+  Failure {
+    trouble: if reason is :not_found { :not_found } else { :impossible },
+    message: "{message} (--fit puts off what can't be held)",
+  }
 }
 
 fn main() -> u8 {

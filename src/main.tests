@@ -9,6 +9,10 @@ fn with_tool(scene: fn()) {
   scenarios.run(main, autostart: false, files: [("styles.json", styles)], scene)
 }
 
+fn refused(exit_code: u8, why: Str) -> CommandResult {
+  CommandResult { exit_code, stderr: "agenda: {why} (--fit puts off what can't be held)\n" }
+}
+
 test "the example's agenda, from a file or from standard input" with scenarios {
   with_tool(() => {
     expect run_command("styles.json") == CommandResult { stdout: styles_agenda }
@@ -51,14 +55,13 @@ test "a pause is shown, and so is why the old agenda isn't valid" with scenarios
 
 test "a meeting with no valid agenda ends with 1, and names any issues that don't fit"
     with scenarios {
-  stderr = "agenda: #3 can't start before 09:20 and must end by 09:29, but would take 10 minutes\n"
+  why = "#3 can't start before 09:20 and must end by 09:29, but would take 10 minutes"
   with_tool(() => {
-    expect run_command("", input: awkward.replace("09:31", "09:30"))
-      == CommandResult { exit_code: 1, stderr }
+    expect run_command("", input: awkward.replace("09:31", "09:30")) == refused(1, why)
 
     // There's enough time in all, but no issue fits before #3.
     expect run_command("", input: tight.replace("09:10", "09:05").replace("09:20", "09:15"))
-      == CommandResult { exit_code: 1, stderr: "agenda: no agenda fits the experts' times\n" }
+      == refused(1, "no agenda fits the experts' times")
   })
 }
 
@@ -81,9 +84,9 @@ const tight = """
   """
 
 test "a search that was cut short doesn't call the meeting impossible" with scenarios {
-  stderr = "agenda: no valid agenda was found, but there may be one: try a --width above 1\n"
+  why = "no valid agenda was found, but there may be one: try a --width above 1"
   with_tool(() => {
-    expect run_command("--width 1", input: tight) == CommandResult { exit_code: 4, stderr }
+    expect run_command("--width 1", input: tight) == refused(4, why)
     expect run_command("", input: tight).stdout.contains("09:10-09:20  #3")
   })
 }
@@ -144,6 +147,13 @@ test "--fit prints the agenda of what can be held, and why the rest is left out"
   with_tool(() => {
     expect run_command("--fit", input: input) == CommandResult { stdout }
     expect run_command("--fit --width 1000", input: input) == CommandResult { stdout }
+  })
+}
+
+test "without --fit, an absent expert still gets the meeting refused" with scenarios {
+  why = "#1 can't start before 14:00 and must end by 09:55, but would take 25 minutes"
+  with_tool(() => {
+    expect run_command("", input: fit_example("absent_expert.json")) == refused(1, why)
   })
 }
 
