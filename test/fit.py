@@ -1,0 +1,74 @@
+#!/usr/bin/env python3
+"""Runs --fit on full days, and checks what it prints against runs without --fit."""
+import json
+import os
+import random
+import re
+import subprocess
+import time
+
+
+def clock(minute):
+    return "%02d:%02d" % divmod(minute, 60)
+
+
+def full_day(seed, lengths):
+    """Eight hours, 80 open issues and 25 experts, half of whom are late or early."""
+    rng = random.Random(seed)
+    experts = [{"name": f"E{n}"} for n in range(25)]
+    for expert in experts[::2]:
+        expert[rng.choice(["from", "until"])] = clock(rng.randrange(555, 1005))
+
+    issues = []
+    for number in range(1, 81):
+        needed = [expert["name"] for expert in rng.sample(experts, rng.randint(1, 4))]
+        issue = dict(id=number, title="T", topic=f"T{rng.randrange(6)}", experts=needed)
+        issue.update(minutes=rng.choice(lengths), priority=rng.randrange(5))
+        if issues and rng.random() < 0.15:
+            issue["vote_on"] = rng.choice([it["id"] for it in issues if "vote_on" not in it])
+        issues.append(issue)
+    return dict(start="09:00", end="17:00", experts=experts, issues=issues)
+
+
+def run(meeting, *options):
+    command = [os.environ["PROGRAM"], *options]
+    return subprocess.run(command, input=json.dumps(meeting), text=True, capture_output=True)
+
+
+def keeping(meeting, numbers, others):
+    """The same file, in which every other issue has the status `others`."""
+    issues = [it if it["id"] in numbers else {**it, "status": others} for it in meeting["issues"]]
+    return {**meeting, "issues": issues}
+
+
+def check(meeting):
+    began = time.monotonic()
+    fitted = run(meeting, "--fit")
+    seconds = time.monotonic() - began
+    print(f"{len(meeting['issues'])} issues took {seconds:.1f} s")
+    assert fitted.returncode == 0 and seconds < 30, fitted.stderr
+
+    report, table = fitted.stdout.split("\nLeft out ")
+    held = {int(number) for number in re.findall(r"^\d\S+ +#(\d+)", report, re.M)}
+    rows = [(int(number), why) for number, why in re.findall(r"^#(\d+) .*  (\S.*)$", table, re.M)]
+    turns = sorted(meeting["issues"], key=lambda it: (-it.get("priority", 0), it["id"]))
+    assert [number for number, _ in rows] == [it["id"] for it in turns if it["id"] not in held]
+    assert report == run(keeping(meeting, held, "deferred")).stdout
+
+    for number, why in rows:
+        if why.startswith("can't be held"):
+            named = {int(other) for other in re.findall(r"#(\d+)", why)}
+            assert named <= held and run(keeping(meeting, named | {number}, "done")).returncode == 1
+    return [why for _, why in rows]
+
+
+for seed, lengths in enumerate([[5, 10, 15, 20, 30], [5, 5, 10], range(2, 11)]):
+    reasons = check(full_day(seed, lengths))
+    assert any(why.startswith("can't be held with") for why in reasons)
+    assert not any(why.startswith("no agenda was found") for why in reasons)
+
+# A long backlog, in which a guest's half hour is asked for again and again.
+issues = [dict(id=n + 1, title="T", topic="T", minutes=10, experts=["E"]) for n in range(10_000)]
+experts = [{"name": "E", "from": "16:30"}]
+printed = run(dict(start="09:00", end="17:00", experts=experts, issues=issues), "--fit").stdout
+assert printed.count("can't be held with #1 #2 #3: E from 16:30\n") == 9_997
