@@ -6,6 +6,7 @@
 // later. This is Carlier's method for scheduling one machine.
 import random
 import ./agenda { Slot }
+import ./backlog { Issue }
 import ./meeting { Meeting }
 import ./problem { Problem }
 import ./search { Width }
@@ -15,9 +16,15 @@ pub type Answer = possible(List<Slot>) | impossible | cut_short
 
 // Makes at most `width` tries.
 pub fn check(meeting: Meeting, width: Width) -> Answer {
+  claim if result is :possible(slots) { agenda.is_valid(meeting, slots) }
+  claim if result is :impossible { agenda.is_impossible(meeting) }
+
   var untried: List<List<Window>> = [windows_of(Problem(meeting))]
+  spec widest = untried[0]
   var rng = random.new(0)  // The seed is fixed, so that a meeting always gets the same answer.
   for _ in 0..width {
+    invariant cover(untried, widest)
+
     var windows = untried.pop() else break
     if not narrowing.narrow(edit windows) {
       // Going back just to the latest choice could spend the whole width under one early mistake.
@@ -35,13 +42,47 @@ pub fn check(meeting: Meeting, width: Width) -> Answer {
   if untried.is_empty() { :impossible } else { :cut_short }
 }
 
+// Whatever times the windows allow, one of the options allows too.
+spec fn cover(options: [List<Window>], windows: [Window]) -> Bool {
+  every starts: List<Int> {
+    if narrowing.allow(windows, starts) {
+      any option in options { narrowing.allow(option, starts) }
+    }
+  }
+}
+
 fn windows_of(problem: Problem) -> List<Window> {
-  problem.items.map(item => Window {
+  claim if narrowing.allow_nothing(result) { agenda.is_impossible(problem.meeting) }
+
+  windows = problem.items.map(item => Window {
     minutes: item.minutes,
     from: item.earliest_start,
     until: item.latest_end,
     discussion: item.discussion,
   })
+
+  prove every slots: List<Slot> {
+    if agenda.is_valid(problem.meeting, slots) {
+      narrowing.allow(windows, starts_of(problem.meeting, slots))
+    }
+  } by {
+    agenda.has_one_slot_for_each_issue(problem.meeting, slots)
+  }
+
+  windows
+}
+
+spec fn starts_of(meeting: Meeting, slots: [Slot]) -> [Int] {
+  meeting.issues.map(issue => start_of(issue, slots))
+}
+
+spec fn start_of(issue: Issue, slots: [Slot]) -> Int {
+  claim if any slot in slots { slot.issue == issue } {
+    any slot in slots { slot.issue == issue and slot.start == result }
+  }
+
+  at = slots.find_where(slot => slot.issue == issue) else return 0
+  slots[at].start
 }
 
 // A window's position, and when its issue ends.
@@ -75,6 +116,8 @@ fn obstacle(windows: [Window], turns: [Turn]) -> Turn {
 
 // Either the issue ends by that time, or it ends after it.
 fn split(windows: [Window], turn: Turn) -> List<List<Window>> {
+  claim cover(result, windows)
+
   var earlier = copy windows, later = copy windows
   earlier[turn.at].until = turn.end
   later[turn.at].from = turn.end + 1 - windows[turn.at].minutes
@@ -83,6 +126,8 @@ fn split(windows: [Window], turn: Turn) -> List<List<Window>> {
 
 // It isn't proved that these turns make a valid agenda, so that's checked here.
 fn timed(meeting: Meeting, turns: [Turn]) -> List<Slot> {
+  claim agenda.is_valid(meeting, result)
+
   slots = turns.map(turn => {
     issue = meeting.issues[turn.at]
     Slot { issue, start: turn.end - issue.minutes, end: turn.end }
