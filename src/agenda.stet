@@ -57,6 +57,37 @@ pub spec fn is_impossible(meeting: Meeting) -> Bool {
   every slots: List<Slot> { not is_valid(meeting, slots) }
 }
 
+// The meeting has these hours and these issues, perhaps among others, and each of these experts
+// whom they need.
+pub spec fn includes(
+  meeting: Meeting,
+  start: Int,
+  end: Int,
+  experts: [Expert],
+  issues: [Issue],
+) -> Bool {
+  meeting.start == start and meeting.end == end and every issue in issues {
+    meeting.issues.has(issue) and every expert in experts {
+      if issue.experts.has(expert.name) { meeting.experts.has(expert) }
+    }
+  }
+}
+
+pub proof fn more_issues_never_help(smaller: Meeting, larger: Meeting) {
+  require is_impossible(smaller)
+  require includes(larger, smaller.start, smaller.end, smaller.experts, smaller.issues)
+  claim is_impossible(larger)
+
+  prove every slots: List<Slot> { not is_valid(larger, slots) } by {
+    if is_valid(larger, slots) {
+      fewer = slots.filter(slot => smaller.issues.has(slot.issue))
+      prove holds_each_issue_once(smaller, fewer)
+      prove never_overlaps(fewer)
+      prove is_valid(smaller, fewer)
+    }
+  }
+}
+
 pub proof fn has_one_slot_for_each_issue(meeting: Meeting, slots: [Slot]) {
   require is_valid(meeting, slots)
   claim every issue in meeting.issues {

@@ -20,12 +20,29 @@ pub data Choice {
   left_out: List<LeftOut>,  // in the order of their turns
 }
 
+// No valid agenda holds these issues, whatever others it has.
+pub spec fn cannot_be_held(backlog: Backlog, issues: [Issue]) -> Bool {
+  every larger: Meeting {
+    if agenda.includes(larger, backlog.start.minute, backlog.end.minute, backlog.experts, issues) {
+      agenda.is_impossible(larger)
+    }
+  }
+}
+
+pub spec fn is_real_clash(backlog: Backlog, left: LeftOut) -> Bool {
+  left.reason is not :clash(others) or cannot_be_held(backlog, others + [left.issue])
+}
+
 // `known` is a valid agenda, or empty. No search is needed for as long as the turns keep to its
 // issues, so none can be cut short.
 pub fn choose(backlog: Backlog, width: Width?, known: List<Slot>) -> Choice {
+  claim every left in result.left_out { is_real_clash(backlog, left) }
+
   by_id = Map.of(backlog.issues, issue => (issue.id, issue))
   var choice = Choice { taken: [], slots: known, left_out: [] }
   for issue in in_turn(backlog) {
+    invariant every left in choice.left_out { is_real_clash(backlog, left) }
+
     if choice.has_taken(issue) { continue }
     reason = choice.give_turn(backlog, issue, by_id, width) else continue
     choice.left_out.push(LeftOut { issue, reason })
@@ -57,6 +74,8 @@ fn Choice.give_turn(
   by_id: Map<Id, Issue>,
   width: Width?,
 ) -> Reason? {
+  claim if result is some(:clash(others)) { cannot_be_held(backlog, others + [issue]) }
+
   var brought = List<Issue>()
   if @missing_discussion(issue, by_id) is some(id) {
     if by_id.get(id) is not some(discussion) or discussion.status != :open { return :needs(id) }
@@ -80,16 +99,32 @@ fn Choice.give_turn(
 }
 
 fn try_holding(backlog: Backlog, issues: List<Issue>, width: Width?) -> Answer {
+  claim if result is :impossible { cannot_be_held(backlog, issues) }
+
   Backlog { start, end, experts, .. } = backlog
   trial = Meeting { start: start.minute, end: end.minute, experts, issues }
+  prove every larger: Meeting {
+    if agenda.is_impossible(trial)
+        and agenda.includes(larger, start.minute, end.minute, experts, issues) {
+      agenda.is_impossible(larger)
+    }
+  } by {
+    agenda.more_issues_never_help(trial, larger)
+  }
+
   feasibility.check(trial, width else search.default_width(trial))
 }
 
 // The issue can't be held with all of `others`. Drops each in turn, if that's still so without it.
 fn fewest_in_clash(backlog: Backlog, issue: Issue, others: [Issue], width: Width?) -> List<Issue> {
+  proved require cannot_be_held(backlog, others + [issue])
+  claim cannot_be_held(backlog, result + [issue])
+
   if try_holding(backlog, [issue], width) is :impossible { return [] }
   var kept = copy others
   for other in others {
+    invariant cannot_be_held(backlog, kept + [issue])
+
     rest = kept.filter(it => it.id != other.id)
     if try_holding(backlog, rest + [copy issue], width) is :impossible { kept = rest }
   }

@@ -10,6 +10,11 @@ import ./search { Width }
 pub data Fitted { plan: Plan, left_out: List<LeftOut> }
 
 pub fn make(backlog: Backlog, width: Width?) -> Fitted {
+  // Nobody gives up on an issue that could have been held.
+  claim if succeeds {
+    every left in result.left_out { choices.is_real_clash(backlog, left) }
+  }
+
   known = usual_agenda(meeting.select(backlog), width)
   Choice { taken, slots, left_out } = choices.choose(backlog, width, known)
 

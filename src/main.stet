@@ -32,6 +32,9 @@ table Trouble   | exit_code: u8 {
 data Failure { trouble: Trouble, message: Text }
 
 fn run(options: Options) {
+  // With --fit, no meeting is refused.
+  claim if options.fit and fails Failure(failure) { failure.trouble.exit_code is not 1 | 4 }
+
   group = backlog.parse(io.reader_or_stdin(options.file?.path()).read_all()) catch e {
     fail Failure { trouble: :bad_input, message: "{e}" }
   }
