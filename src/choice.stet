@@ -33,15 +33,38 @@ pub spec fn is_real_clash(backlog: Backlog, left: LeftOut) -> Bool {
   left.reason is not :clash(others) or cannot_be_held(backlog, others + [left.issue])
 }
 
+pub spec fn is_listed(id: Int, left_out: [LeftOut]) -> Bool {
+  any left in left_out { left.issue.id == id }
+}
+
+// The list has only open issues, and has none twice if the file doesn't.
+pub spec fn lists_open_issues_once(backlog: Backlog, left_out: [LeftOut]) -> Bool {
+  (every left in left_out {
+    backlog.issues.has(left.issue) and left.issue.status == :open
+  }) and (not backlog.issues.all_distinct(it => it.id) or left_out.all_distinct(it => it.issue.id))
+}
+
 // `known` is a valid agenda, or empty. No search is needed for as long as the turns keep to its
 // issues, so none can be cut short.
 pub fn choose(backlog: Backlog, width: Width?, known: List<Slot>) -> Choice {
   claim every left in result.left_out { is_real_clash(backlog, left) }
+  claim lists_open_issues_once(backlog, result.left_out)
+  claim every issue in backlog.issues {
+    if issue.status == :open {
+      result.has_taken(issue) or is_listed(issue.id, result.left_out)
+    }
+  }
 
   by_id = Map.of(backlog.issues, issue => (issue.id, issue))
   var choice = Choice { taken: [], slots: known, left_out: [] }
-  for issue in in_turn(backlog) {
+  turns = in_turn(backlog)
+  for done, issue in turns {
     invariant every left in choice.left_out { is_real_clash(backlog, left) }
+    invariant every left in choice.left_out { turns[..done].has(left.issue) }
+    invariant lists_open_issues_once(backlog, choice.left_out)
+    invariant every had in turns[..done] {
+      choice.has_taken(had) or is_listed(had.id, choice.left_out)
+    }
 
     if choice.has_taken(issue) { continue }
     reason = choice.give_turn(backlog, issue, by_id, width) else continue
@@ -53,12 +76,16 @@ pub fn choose(backlog: Backlog, width: Width?, known: List<Slot>) -> Choice {
 }
 
 fn in_turn(backlog: Backlog) -> List<Issue> {
+  claim every issue in result { backlog.issues.has(issue) and issue.status == :open }
+  claim every issue in backlog.issues { issue.status != :open or result.has(issue) }
+  claim if backlog.issues.all_distinct(it => it.id) { result.all_distinct(it => it.id) }
+
   backlog.issues
     .filter(issue => issue.status == :open)
     .sorted_by(issue => (-i128(issue.priority), issue.id))
 }
 
-fn Choice.has_taken(self, issue: Issue) -> Bool { @taken.any(it => it.id == issue.id) }
+pub fn Choice.has_taken(self, issue: Issue) -> Bool { @taken.any(it => it.id == issue.id) }
 
 // Returns the number of a vote's discussion, if that's neither done nor taken.
 fn Choice.missing_discussion(self, issue: Issue, by_id: Map<Id, Issue>) -> Id? {
@@ -74,7 +101,20 @@ fn Choice.give_turn(
   by_id: Map<Id, Issue>,
   width: Width?,
 ) -> Reason? {
+  proved require every id, it in by_id { it.id == id }
   claim if result is some(:clash(others)) { cannot_be_held(backlog, others + [issue]) }
+  claim @left_out == old @left_out
+
+  // Nothing that was taken is ever given up, and only that or its own discussion stands in its way.
+  claim if result is none {
+    @taken.has(issue) and every had in old @taken { @taken.has(had) }
+  } else {
+    @taken == old @taken
+  }
+
+  claim if result is some(:clash(others)) {
+    every other in others { @taken.has(other) or issue.vote_on == other.id }
+  }
 
   var brought = List<Issue>()
   if @missing_discussion(issue, by_id) is some(id) {
@@ -119,6 +159,7 @@ fn try_holding(backlog: Backlog, issues: List<Issue>, width: Width?) -> Answer {
 fn fewest_in_clash(backlog: Backlog, issue: Issue, others: [Issue], width: Width?) -> List<Issue> {
   proved require cannot_be_held(backlog, others + [issue])
   claim cannot_be_held(backlog, result + [issue])
+  claim every named in result { others.has(named) }
 
   if try_holding(backlog, [issue], width) is :impossible { return [] }
   var kept = copy others
@@ -135,6 +176,8 @@ fn fewest_in_clash(backlog: Backlog, issue: Issue, others: [Issue], width: Width
 // Two things are only known after the last turn. A vote's discussion may never have been taken, and
 // a discussion whose own search was cut short may have been brought along by a vote.
 fn Choice.still_left_out(self, by_id: Map<Id, Issue>) -> List<LeftOut> {
+  claim every left in @left_out { @has_taken(left.issue) or is_listed(left.issue.id, result) }
+
   @left_out.filter(left => not @has_taken(left.issue)).map(left => {
     id = @missing_discussion(left.issue, by_id) else return left
     LeftOut { issue: left.issue, reason: :needs(id) }

@@ -15,6 +15,17 @@ pub fn make(backlog: Backlog, width: Width?) -> Fitted {
     every left in result.left_out { choices.is_real_clash(backlog, left) }
   }
 
+  // No issue is forgotten, or is both held and put off.
+  claim if succeeds { choices.lists_open_issues_once(backlog, result.left_out) }
+  claim if succeeds {
+    every issue in backlog.issues {
+      if issue.status == :open {
+        (any held in result.plan.meeting.issues { held.id == issue.id })
+          != choices.is_listed(issue.id, result.left_out)
+      }
+    }
+  }
+
   known = usual_agenda(meeting.select(backlog), width)
   Choice { taken, slots, left_out } = choices.choose(backlog, width, known)
 

@@ -24,7 +24,7 @@ pub fn select(backlog: Backlog) -> Meeting {
   }
 
   claim if succeeds {
-    every issue in result.issues { backlog.issues.has(issue) }
+    every issue in result.issues { backlog.issues.has(issue) and issue.status == :open }
   }
 
   // An expert who was left out here would have their times ignored, and their waiting too.
