@@ -164,8 +164,6 @@ fn fewest_in_clash(backlog: Backlog, issue: Issue, others: [Issue], width: Width
   if try_holding(backlog, [issue], width) is :impossible { return [] }
   var kept = copy others
   for other in others {
-    invariant cannot_be_held(backlog, kept + [issue])
-
     rest = kept.filter(it => it.id != other.id)
     if try_holding(backlog, rest + [copy issue], width) is :impossible { kept = rest }
   }

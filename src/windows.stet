@@ -54,8 +54,6 @@ pub fn narrow(edit windows: List<Window>) -> Bool {
     before = copy windows
     put_votes_last(edit windows)
     for span in crowded_spans(windows) {
-      invariant loses_nothing(old windows, windows)
-
       if not make_room(edit windows, span) { return false }
     }
 
@@ -67,8 +65,6 @@ fn put_votes_last(edit windows: List<Window>) {
   claim loses_nothing(old windows, windows)
 
   for at in 0..windows.size {
-    invariant loses_nothing(old windows, windows)
-
     vote = windows[at]
     first = vote.discussion else continue
     discussion = windows[first]

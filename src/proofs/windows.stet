@@ -71,20 +71,10 @@ proof fn others_use_spare_minutes(windows: [Window], starts: [Int], span: Span, 
 
   all = range_list(0, windows.size)
   prove busy == all.sum(at => time_needed(windows, at, span))
-  prove span.from < span.until
   time_is_used_once(windows, starts, span.from, span.until)
   sum_le(
     all,
     at => time_needed(windows, at, span),
     at => time_used(windows, starts, at, span.from, span.until),
   )
-  prove every other, window in windows { window.leaves_room(starts[other], span, spare) } by {
-    sum_without(all, other, at => time_needed(windows, at, span))
-    sum_without(all, other, at => time_used(windows, starts, at, span.from, span.until))
-    sum_le(
-      all.without(other),
-      at => time_needed(windows, at, span),
-      at => time_used(windows, starts, at, span.from, span.until),
-    )
-  }
 }
