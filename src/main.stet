@@ -32,9 +32,6 @@ table Trouble   | exit_code: u8 {
 data Failure { trouble: Trouble, message: Text }
 
 fn run(options: Options) {
-  // With --fit, no meeting is refused.
-  claim if options.fit and fails Failure(failure) { failure.trouble.exit_code is not 1 | 4 }
-
   group = backlog.parse(io.reader_or_stdin(options.file?.path()).read_all()) catch e {
     fail Failure { trouble: :bad_input, message: "{e}" }
   }
@@ -80,6 +77,11 @@ fn main() -> u8 {
   // Exit code 1 is only for a meeting that has no valid agenda.
   claim if result == 1 {
     any meeting.select(_) returned selected { agenda.is_impossible(selected) }
+  }
+
+  // With --fit, no meeting is refused.
+  claim if result is 1 | 4 {
+    any run(given) failed _ { not given.fit }
   }
 
   options = cli.read<Options>("agenda") catch e { return cli.report(e) }
