@@ -32,6 +32,8 @@ You need Stet, Go 1.23 or later, and a C compiler. Keep tmp/main.foreign beside 
 
 A meeting of up to about 20 issues is usually searched in full within a second. A larger one gets the best agenda found in five to ten seconds, and the output says so. `--width N` sets how many partial agendas are kept at each step, and so trades time and memory for a wider search. The default is about 14,000 for 30 issues. A day of 1,440 one-minute issues takes half a minute, or several minutes if each needs dozens of experts.
 
+If the selected issues can't all be held, the meeting is refused, and the message suggests `--fit`.
+
 | Exit code | Meaning |
 |-|-|
 | 1 | No valid agenda exists. The message names the issues that don't fit, where it can. |
@@ -39,6 +41,30 @@ A meeting of up to about 20 issues is usually searched in full within a second. 
 | 3 | The output couldn't be written. |
 | 4 | No valid agenda was found, but the search was cut short. A larger `--width` might find one, or there may be none. |
 | 5 | The old module's selection was wrong. |
+
+## Putting off what can't be held
+With `--fit`, the command never exits with 1 or 4. Open issues have their turns as in the old selection, by priority and then by number, but each is only taken if some valid agenda holds it and everything taken so far. The report is the one for the same file with the other issues deferred, so a meeting that gets an agenda without `--fit` gets the same one. A list of any open issues that were left out follows it.
+
+    tmp/main --fit examples/fit/clashes.json
+    …
+    Left out  Title              Why
+    #1        Vertical text      can't be held with #4: Dara from 10:00
+    #2        Underline offsets  can't be held with #4 #5: Dara from 10:00
+    #3        Color fonts        can't be held: Eli until 09:45, Dara from 10:00
+
+Each gets the first of these reasons that applies. After a colon come the experts whom it or the named issues need, and who aren't there for the whole meeting.
+
+| Why | Meaning |
+|-|-|
+| `needs #12 first` | It's a vote whose discussion is neither done nor on the agenda. |
+| `no time left` | At its turn too few minutes remained for it, with any discussion that it brings. |
+| `can't be held: …` | It couldn't be held even alone. |
+| `can't be held with #4 #5: …` | It clashes with those issues. They're what remains of those taken before it, and of any discussion that it brings, once each that's surely not needed for the clash has been dropped, earliest first. |
+| `no agenda was found: try a larger --width` | A search was cut short before it could tell. |
+
+Whether some issues can be held is settled by a second, much quicker search, which tries at most `--width` agendas each time. At the default width it's seldom cut short. That mostly happens when the day is nearly full and experts' times fall between the issues' lengths, as with a guest at 10:07 among issues of 5, 10 and 15 minutes.
+
+A full day of 80 open issues and 25 experts usually takes under five seconds, and the hardest that was tried took 15. A day of 1,440 one-minute issues takes about a minute.
 
 ## The input
 It's JSON, from a file or standard input. [examples/styles.json](examples/styles.json) is a whole one. Times are HH:MM, from 00:00 to 24:00.
@@ -62,7 +88,7 @@ It's JSON, from a file or standard input. [examples/styles.json](examples/styles
 - Each item's experts are available for all of it.
 - A vote starts only after its discussion has ended, if both are at this meeting.
 
-The run also checks that the search's agenda has just the waiting that the search counted for it, and that two sets of issues which it treats as one are the same. It panics if not.
+The run also checks that the search's agenda has just the waiting that the search counted for it, and that two sets of issues which it treats as one are the same. It panics if not. With `--fit`, each agenda that the quick search finds is checked against the same rules.
 
 **Proved,** for a meeting of any size, in every run that doesn't panic
 - If the waiting is called "the least possible", no valid agenda has less, in any order and with any pauses. So nothing that the search drops, because it's beaten, too late or bound to wait too long, could have done better. This rests on the checks above.
@@ -72,14 +98,23 @@ The run also checks that the search's agenda has just the waiting that the searc
 - The meeting has just the issues that the old module returned, and every listed expert whom they need. If that selection is refused, the command exits with 5.
 - An expert's joining and leaving times are the start of their first item and the end of their last. Their waiting is the sum of the gaps between their items.
 
-The proofs start from the file as it was read. They stop at the figures that are printed, except that the line which begins "Waiting in this order" is proved as text.
+With `--fit`, those hold for the issues that were taken, and these are proved too:
+- If an issue is listed as one that can't be held, alone or with certain others, no valid agenda holds them, whatever else it has.
+- Every open issue is on the agenda or in the list, and not both. The list has only open issues, once each. That the old module keeps every issue that was taken is checked on every run, and the command exits with 5 if it doesn't.
+- A turn never gives up an issue that was taken earlier. A clash that's found at an issue's turn names only issues that were already taken, or its own discussion.
+- The command never exits with 1 or 4.
+
+The proofs start from the file as it was read. They stop at the figures and reasons that are printed, except that the line which begins "Waiting in this order" is proved as text.
 
 **Only tested**
 - That the search passes its checks, and that it's complete on ordinary meetings and says so. Up to 7 issues, it's compared with a model that tries every order and every pause, and up to 14 with an exact table. On larger meetings, only its checks and the rules are tried.
 - That a search which is cut short finds an agenda if there is one. It can miss one. It's tried on drawn meetings of 25 to 44 issues that are known to have one, with long talks and guests who have short slots.
+- The rest of `--fit`'s choice: the order of the turns, that an issue which can be held is taken, which reason is given, and that a clash names no more issues than it should. Up to 10 issues, they're compared with a model that uses the exact table.
+- That `--fit` prints the same report as the file with the left-out issues deferred, and keeps an agenda that the meeting gets without it. That's tried on drawn backlogs at narrow widths, and the first on full days too.
+- That the quick search passes its check and is seldom cut short. It's compared with the exact table up to 9 issues, and tried on meetings of 25 to 64 issues that are known to have an agenda.
 - That a refusal names issues whenever some don't fit between two times.
 - The Go module and the call to it. The selection and the order by topic are compared with a model on drawn backlogs.
 - That a wrong selection is refused, as when it has a vote whose discussion is neither done nor selected. A run doesn't notice one that only leaves out an issue, or is in the wrong order.
-- Reading the input, and printing the result. The report's lines are compared with a model on drawn meetings, and a refusal's words with a few examples.
+- Reading the input, and printing the result. The report's lines are compared with a model on drawn meetings, and a refusal's words and the list of left-out issues with a few examples.
 
-The terms that the claims use are in src/agenda.stet, src/attendance.stet and src/limits.stet. To follow the proof about the search, read src/course.stet and then src/proofs/search.stet.
+The terms that the claims use are in src/agenda.stet, src/attendance.stet and src/limits.stet. To follow the proof about the search, read src/course.stet and then src/proofs/search.stet. For `--fit`, read src/choice.stet, src/feasibility.stet and src/windows.stet.
