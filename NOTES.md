@@ -15,15 +15,18 @@ None. The owner has settled the earlier ones, and the answers are among the rule
 9. An issue is never left out for the sake of one that was taken after its turn.
 10. If I'm told that an issue can't be held, alone or with certain others, no valid agenda holds them.
 11. With `--fit` the command never exits with 1 or 4, and a meeting that gets an agenda without it gets the same one.
+12. An issue with a fixed time is never on the agenda at any other time.
 
 ## Other rules
 - An agenda may have pauses, and may begin late. A pause counts as waiting for everyone who has joined and can't leave yet.
-- The old agenda is the old module's order, run without pauses from the start of the meeting. If that isn't valid, its waiting is still shown, but the new agenda may have more, even if the old order would only need a late start or a break.
+- The old agenda is the old module's order, run without pauses from the start of the meeting. If that isn't valid, its waiting is still shown, but the new agenda may have more, even if the old order would only need a late start or a break. It isn't valid unless each issue with a fixed time happens to start then.
 - Each expert is available for one stretch of time, and a meeting can't pass midnight.
 - The selection passes over an issue that doesn't fit, and goes on to the next. Equal priorities go by issue number.
 - A vote is selected only if its discussion is done or selected. A vote that outranks its open discussion brings it along, if both fit.
 - The old order compares topics by their bytes, so capitals come first, and then goes by issue number.
 - A file is refused if it has an unknown field, a repeated name or number, an unlisted expert or discussion, or a vote on a vote, even in an issue that isn't selected.
+- `"at": null` isn't a time, so it's refused, as a null `from` or `until` is. A time outside the meeting's hours is read, and then its issue can't be held.
+- A fixed time plays no part in the selection or the turns. So with `--fit`, an issue that has one is left out if those taken before it leave it no room.
 - If the old agenda is valid and the search finds nothing with less waiting, the old one is printed.
 - An expert whom no selected issue needs isn't listed.
 - The searches are limited by their width and not by the clock, so the same input always gives the same output.
