@@ -1,7 +1,7 @@
 // What makes a timed agenda valid. The spec functions state the rules, and `find_fault` is proved
 // to enforce exactly those.
 import ./backlog { Expert, Id, Issue }
-import ./clock { Minute }
+import ./clock { Minute, Time }
 import ./meeting { Meeting }
 
 // An agenda is a list of these. A gap between two of them is a pause.
@@ -14,6 +14,7 @@ pub spec fn is_valid(meeting: Meeting, slots: [Slot]) -> Bool {
     and never_overlaps(slots)
     and has_experts_available(meeting, slots)
     and votes_after_discussions(slots)
+    and keeps_fixed_times(slots)
 }
 
 spec fn holds_each_issue_once(meeting: Meeting, slots: [Slot]) -> Bool {
@@ -50,6 +51,12 @@ spec fn votes_after_discussions(slots: [Slot]) -> Bool {
     every discussion in slots {
       if vote.issue.vote_on == discussion.issue.id { discussion.end <= vote.start }
     }
+  }
+}
+
+spec fn keeps_fixed_times(slots: [Slot]) -> Bool {
+  every slot in slots {
+    if slot.issue.at is some(time) { slot.start == time.minute }
   }
 }
 
@@ -102,6 +109,7 @@ pub type Fault =
   | wrong_times
   | unavailable(issue: Id, expert: Text)
   | early_vote(vote: Id, discussion: Id)
+  | moved(issue: Id, at: Time)
 
 pub Fault is Shown {
   fn text(self) -> Text {
@@ -110,6 +118,7 @@ pub Fault is Shown {
       :wrong_times => "an item has the wrong length, overlaps another or is outside the meeting"
       :unavailable(issue, expert) => "{expert} isn't available for #{issue}"
       :early_vote(vote, discussion) => "the vote #{vote} comes before its discussion, #{discussion}"
+      :moved(issue, at) => "#{issue} doesn't start at {at}"
     }
   }
 }
@@ -119,7 +128,7 @@ pub fn find_fault(meeting: Meeting, slots: [Slot]) -> Fault? {
 
   if not has_right_issues(meeting, slots) { return :wrong_issues }
   if not has_right_times(meeting, slots) { return :wrong_times }
-  find_absence(meeting, slots) else find_early_vote(slots)
+  find_absence(meeting, slots) else find_early_vote(slots) else find_moved(slots)
 }
 
 fn has_right_issues(meeting: Meeting, slots: [Slot]) -> Bool {
@@ -166,6 +175,18 @@ fn find_early_vote(slots: [Slot]) -> Fault? {
       if vote.issue.vote_on == other.issue.id and vote.start < other.end {
         return :early_vote(vote.issue.id, other.issue.id)
       }
+    }
+  }
+
+  none
+}
+
+fn find_moved(slots: [Slot]) -> Fault? {
+  claim (result is none) == keeps_fixed_times(slots)
+
+  for slot in slots {
+    if slot.issue.at is some(time) and slot.start != time.minute {
+      return :moved(slot.issue.id, time)
     }
   }
 

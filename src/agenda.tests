@@ -37,6 +37,15 @@ test "an expert has to be available for the whole item" {
   expect fault([talk(31, 51), vote(55, 60)]) == :unavailable(1, "Ana")
 }
 
+test "an issue with a fixed time can't start a minute early or late" {
+  lunch = issue(1, 10, "", at: 30)
+  meeting = Meeting { start: 0, end: 60, experts: [], issues: [lunch] }
+  expect find_fault(meeting, [Slot { issue: lunch, start: 30, end: 40 }]) is none
+  start = each(29, 31)
+  expect find_fault(meeting, [Slot { issue: lunch, start, end: start + 10 }])
+    == :moved(1, Time { minute: 30 })
+}
+
 test "the old agenda runs without pauses, even if that puts a vote first" {
   expect by_topic(sample()) == [vote(10, 15), talk(15, 35)]
   expect fault(by_topic(sample())) == :early_vote(2, 1)

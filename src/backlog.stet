@@ -19,6 +19,7 @@ pub data Issue {
   priority: Int = 0,
   status: Status = :open,
   vote_on: Id? = none,  // A vote names its discussion. Any other issue is a discussion.
+  at: Time? = none,     // It has to start at exactly this time.
 }
 
 pub data Backlog { start: Time, end: Time, experts: List<Expert>, issues: List<Issue> }

@@ -6,7 +6,7 @@ const sample = """
    "issues": [
     \{"id": 1, "title": "Gaps", "topic": "Grid", "minutes": 20, "experts": ["Ana", "Bo"]},
     \{"id": 2, "title": "Adopt", "topic": "Grid", "minutes": 5, "experts": [],
-     "priority": 3, "status": "deferred", "vote_on": 1}]}
+     "priority": 3, "status": "deferred", "vote_on": 1, "at": "09:50"}]}
   """
 
 test "a file is read, with defaults for what it leaves out" {
@@ -15,6 +15,7 @@ test "a file is read, with defaults for what it leaves out" {
   expect backlog.experts.map(it => (it.from.minute, it.until.minute)) == [(555, 585), (0, 1440)]
   expect backlog.issues.map(it => (it.priority, it.status, it.vote_on))
     == [(0, :open, none), (3, :deferred, 1)]
+  expect backlog.issues.map(it => it.at?.minute) == [none, 590]
 }
 
 // Returns the message for the sample with one piece replaced.
@@ -38,6 +39,12 @@ test "a bad value is refused with its place" {
   expect complaint("10:00", "09:00") == "must have `start` before `end`"
   expect complaint("until", "untill")
     == `"experts[0]": line 2: untill isn't allowed here. Did you mean until?`
+}
+
+test "an `at` has to be a time, even on an issue that's deferred" {
+  expect complaint("09:50", each("09:60", "9:50", "24:01", "noon", ""))
+    == `"issues[1].at": must be a time from 00:00 to 24:00`
+  expect complaint(`"09:50"`, "950") == `"issues[1].at": must be a string`
 }
 
 test "damaged input is refused or read, without a panic or a hang" (position: u16, new_byte: u8?) {

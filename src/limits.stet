@@ -1,22 +1,29 @@
-// What the experts' times say about when an issue can be held, and when that rules out a meeting.
+// What fixed times and the experts' times say about when an issue can be held, and when that rules
+// out a meeting.
 import ./agenda { Slot }
 import ./backlog { Id, Issue }
 import ./clock { Minute }
 import ./meeting { Meeting }
 import ./sums
 
-// The meeting hasn't begun before then, or one of the issue's experts hasn't arrived.
+// Before then the meeting hasn't begun, the issue's fixed time hasn't come, or one of its experts
+// hasn't arrived.
 pub spec fn cannot_start_before(meeting: Meeting, issue: Issue, time: Int) -> Bool {
-  time <= meeting.start or any expert in meeting.experts {
-    issue.experts.has(expert.name) and time <= expert.from.minute
-  }
+  time <= meeting.start
+    or (issue.at is some(fixed) and time <= fixed.minute)
+    or any expert in meeting.experts {
+      issue.experts.has(expert.name) and time <= expert.from.minute
+    }
 }
 
-// The meeting is over by then, or one of the issue's experts has gone.
+// By then the meeting is over, so is the issue if it keeps its fixed time, or one of its experts
+// has gone.
 pub spec fn cannot_run_past(meeting: Meeting, issue: Issue, time: Int) -> Bool {
-  meeting.end <= time or any expert in meeting.experts {
-    issue.experts.has(expert.name) and expert.until.minute <= time
-  }
+  meeting.end <= time
+    or (issue.at is some(fixed) and fixed.minute + issue.minutes <= time)
+    or any expert in meeting.experts {
+      issue.experts.has(expert.name) and expert.until.minute <= time
+    }
 }
 
 // The issue can't run past then, or if it did, there would be no time for a vote on it.

@@ -203,3 +203,28 @@ test "nothing in the list can send control codes to the terminal" with scenarios
     expect printed.contains("E\u{fffd}\u{fffd} until") and printed.contains("\u{fffd}onry")
   })
 }
+
+const at_examples = embed "../examples/at/"
+
+fn at_example(wanted: Str) -> Text {
+  (_, contents) = at_examples.first_where(((name, _)) => name == wanted) else panic("no example")
+  contents.utf8_lossy()
+}
+
+test "an issue starts at its fixed time, and the others go around it" with scenarios {
+  name = each("lunch", "guest", "opening")
+  input = at_example("{name}.json")
+  stdout = at_example("{name}.txt")
+  with_tool(() => {
+    expect run_command("", input: input) == CommandResult { stdout }
+    expect run_command("--fit", input: input) == CommandResult { stdout }
+  })
+}
+
+test "an `at` that isn't a time ends with 2, even on an issue that isn't open" with scenarios {
+  input = at_example("guest.json").replace(`"09:30"`, `"09:60", "status": "deferred"`)
+  stderr = "agenda: \"issues[2].at\": must be a time from 00:00 to 24:00\n"
+  with_tool(() => {
+    expect run_command("", input: input) == CommandResult { exit_code: 2, stderr }
+  })
+}

@@ -32,7 +32,8 @@ pub spec fn Partial.matches(self, now: Int, waiting: Int, last_arrival: Int) -> 
 }
 
 // Compares two partial agendas that have held the same issues. From `last_arrival` on, no issue
-// that's left is held up by an expert who hasn't arrived, so there's no need to pause past it.
+// that's left is held up by a fixed time or by an expert who hasn't arrived, so there's no need to
+// pause past it.
 pub fn Partial.beats(self, other: Partial, last_arrival: Minute) -> Bool {
   require @present == other.present
   require other.latest_end <= max(other.end, last_arrival)

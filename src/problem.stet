@@ -83,6 +83,7 @@ fn item_for(issue: Issue, meeting: Meeting) -> Item {
   claim stands_for(result, issue, meeting)
 
   var experts = List<Size>(), earliest_start = meeting.start
+  if issue.at is some(fixed) { earliest_start = max(earliest_start, fixed.minute) }
   for at, expert in meeting.experts {
     invariant are_experts_of(experts, issue, meeting.experts[..at])
     invariant limits.cannot_start_before(meeting, issue, earliest_start)
@@ -92,20 +93,22 @@ fn item_for(issue: Issue, meeting: Meeting) -> Item {
     earliest_start = max(earliest_start, expert.from.minute)
   }
 
-  var latest_end = Int(first_departure(issue, meeting))
+  var latest_end = Int(own_deadline(issue, meeting))
   for vote in meeting.issues {
     if vote.vote_on != issue.id { continue }
-    latest_end = min(latest_end, first_departure(vote, meeting) - vote.minutes)
+    latest_end = min(latest_end, own_deadline(vote, meeting) - vote.minutes)
   }
 
   discussion = meeting.issues.find_where(other => issue.vote_on == other.id)
   Item { id: issue.id, minutes: issue.minutes, earliest_start, latest_end, experts, discussion }
 }
 
-fn first_departure(issue: Issue, meeting: Meeting) -> Minute {
+// When the issue has to end, leaving aside any votes on it.
+fn own_deadline(issue: Issue, meeting: Meeting) -> Minute {
   claim limits.cannot_run_past(meeting, issue, result)
 
   var first = meeting.end
+  if issue.at is some(fixed) { first = min(first, fixed.minute + issue.minutes) }
   for expert in meeting.experts {
     if issue.experts.has(expert.name) { first = min(first, expert.until.minute) }
   }

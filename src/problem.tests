@@ -25,6 +25,18 @@ test "a discussion has to leave room for its vote, even at the start of the day"
     == Overbooking { issues: [1, 2], minutes: 15, from: 0, until: 2 }
 }
 
+test "a fixed time has to be inside the meeting, and clear of any other" {
+  expect overbooking([], [issue(1, 10, "", at: 50), issue(2, 10, "", at: 40)]) is none
+  expect overbooking([], [issue(1, 10, "", at: 50), issue(2, 10, "", at: 41)])
+    == Overbooking { issues: [1, 2], minutes: 20, from: 41, until: 60 }
+  from = each(51, 1440)
+  expect overbooking([], [issue(1, 10, "", at: from)])
+    == Overbooking { issues: [1], minutes: 10, from, until: 60 }
+  expect Problem(Meeting { start: 30, end: 60, experts: [], issues: [issue(1, 10, "", at: 29)] })
+      .find_overbooking()
+    == Overbooking { issues: [1], minutes: 10, from: 30, until: 39 }
+}
+
 test "a meeting that has a valid agenda is never called overbooked" (seed: u64) {
   meeting = model.random_meeting(seed, issue_count: 4, most_spare: 5)
   if Problem(meeting).find_overbooking() is not none { expect model.least_waiting(meeting) is none }

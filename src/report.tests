@@ -22,6 +22,12 @@ test "an early vote in the order by topic is named, and then its discussion" {
     == "The order by topic isn't valid: the vote #7 comes before its discussion, #3."
 }
 
+test "an order by topic that misses a fixed time isn't kept, and the issue is named" {
+  lines = report([], [issue(1, 10, "", at: 5)]).lines()
+  expect lines[1] == "00:05-00:15  #1     General  Issue 1"
+  expect lines.last() == "The order by topic isn't valid: #1 doesn't start at 00:05."
+}
+
 test "no name, title or topic can send control codes to the terminal, or start a line" {
   name = "A{each("\u{1b}", "\n", "\r", "\u{7f}", "\u{9b}", "\u{202e}")}B"
   late = Issue { ..issue(1, 5, ""), title: name, topic: name, experts: [name] }

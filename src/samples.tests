@@ -7,7 +7,14 @@ pub fn expert(name: Str, from: Minute = 0, until: Minute = 1440) -> Expert {
 }
 
 // `experts` has names with spaces between them.
-pub fn issue(id: Id, minutes: Length, experts: Str, vote_on: Id? = none) -> Issue {
+pub fn issue(
+  id: Id,
+  minutes: Length,
+  experts: Str,
+  vote_on: Id? = none,
+  at: Minute? = none,
+) -> Issue {
   names = experts.words().map(name => "{name}")
-  Issue { id, title: "Issue {id}", topic: "General", minutes, experts: names, vote_on }
+  time = at.map(minute => Time { minute })
+  Issue { id, title: "Issue {id}", topic: "General", minutes, experts: names, vote_on, at: time }
 }

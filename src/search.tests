@@ -27,6 +27,12 @@ test "a vote follows its discussion, even if it would cost less ahead of it" {
   expect starts(Meeting { start: 0, end: 30, experts, issues }) == [(1, 0), (2, 10), (3, 20)]
 }
 
+test "the other issues gather around one with a fixed time" {
+  issues = [issue(1, 10, "Ana"), issue(2, 5, "Ana", at: 55), issue(3, 10, "", at: 0)]
+  expect starts(Meeting { start: 0, end: 60, experts: [expert("Ana")], issues })
+    == [(3, 0), (1, 45), (2, 55)]
+}
+
 // Returns the waiting of the agenda that was found, once it's known to be valid.
 fn found_waiting(meeting: Meeting, width: Width = 256) -> Int? {
   outcome = least_waiting(meeting, width)
