@@ -51,9 +51,19 @@ pub Mistake is Shown {
 // Unknown fields are refused, since a misspelled `until` or `vote_on` would silently drop a rule.
 pub fn parse(source: [u8]) -> Backlog {
   backlog = json.decode_strict<Backlog>(source)
+  refuse_null_times(source)
   check_experts(backlog)
   check_votes(backlog.issues)
   backlog
+}
+
+// Decoding takes a null `at` for a missing one, which would silently drop an announced time. It can
+// only be told to refuse every null in an issue, and `vote_on` may be one.
+fn refuse_null_times(source: [u8]) {
+  document = json.parse(source)
+  for issue in document.at("issues").items() {
+    if issue.get("at") is some(time) and time.value() is :null { fail time.error("is null") }
+  }
 }
 
 fn check_experts(backlog: Backlog) {

@@ -47,6 +47,12 @@ test "an `at` has to be a time, even on an issue that's deferred" {
   expect complaint(`"09:50"`, "950") == `"issues[1].at": must be a string`
 }
 
+test "null isn't a time, though `vote_on` may be null" {
+  expect complaint(`"09:50"`, "null") == `"issues[1].at": is null`
+  expect complaint(`"09:15"`, "null") == `"experts[0].from": is null`
+  expect complaint(`"vote_on": 1`, `"vote_on": null`) == "accepted"
+}
+
 test "damaged input is refused or read, without a panic or a hang" (position: u16, new_byte: u8?) {
   var input = copy sample.bytes
   index = Int(position) % input.size
