@@ -49,6 +49,18 @@ test "a vote that's left out keeps the reason from its turn, if its discussion i
   expect chosen(experts, [vote, issue(2, 41, "Bo")]) == ["", "#1 needs #2", "#2 clash()"]
 }
 
+test "a fixed time gives an issue no earlier turn, so those before it can crowd it out" {
+  expect chosen([], [issue(1, 40, ""), issue(2, 10, "", at: 25)]) == ["#1", "#2 clash(#1)"]
+  expect chosen([], [issue(1, 10, "", at: 25), issue(2, 40, "")]) == ["#1", "#2 clash(#1)"]
+}
+
+test "a vote's fixed time has to leave room for the discussion that it brings" {
+  vote = issue(1, 5, "", vote_on: 2, at: 20)
+  expect chosen([], [vote, issue(2, 20, "")]) == ["#2 #1"]
+  expect chosen([], [vote, issue(2, 21, "")]) == ["#2", "#1 clash(#2)"]
+  expect chosen([], [vote, issue(2, 5, "", at: 25)]) == ["#2", "#1 clash(#2)"]
+}
+
 test "a vote needs a deferred discussion first, but not one that's done" {
   vote = issue(2, 5, "", vote_on: 1)
   expect chosen([], [Issue { ..issue(1, 5, ""), status: :deferred }, vote]) == ["", "#2 needs #1"]

@@ -228,3 +228,11 @@ test "an `at` that isn't a time ends with 2, even on an issue that isn't open" w
     expect run_command("", input: input) == CommandResult { exit_code: 2, stderr }
   })
 }
+
+test "--fit gives the fixed times in a reason, and they help no issue to be taken" with scenarios {
+  name = each("overrun", "clash", "no_effect")
+  with_tool(() => {
+    expect run_command("--fit", input: at_example("{name}.json"))
+      == CommandResult { stdout: at_example("{name}.txt") }
+  })
+}

@@ -103,15 +103,17 @@ fn why_left_out(backlog: Backlog, left: LeftOut) -> Text {
 }
 
 fn clash(backlog: Backlog, issue: Issue, others: [Issue]) -> Text {
-  needed = Set.of(issue.experts + others.flat_map(other => other.experts))
+  involved = (others + [issue]).sorted_by(it => it.id)
+  fixed_times = involved.filter_map(it => it.at.map(time => "#{it.id} at {time}"))
+  needed = Set.of(involved.flat_map(it => it.experts))
   part_timers = backlog.experts
     .filter(expert => needed.has(expert.name))
     .filter_map(expert => part_time(backlog, expert))
-    .join(", ")
 
-  if others.is_empty() { return "can't be held: {part_timers}" }
+  causes = (fixed_times + part_timers).join(", ")
+  if others.is_empty() { return "can't be held: {causes}" }
   numbers = others.map(other => other.id).sorted().map(id => "#{id}").join(" ")
-  "can't be held with {numbers}: {part_timers}"
+  "can't be held with {numbers}: {causes}"
 }
 
 // Returns none for an expert who's available for the whole meeting.

@@ -42,6 +42,22 @@ test "a refusal names each issue, both times and the minutes" {
     == "#3 #12 can't start before 09:10 and must end by 09:30, but would take 25 minutes"
 }
 
+test "a clash gives its fixed times by number, with the issue's own among them, then the experts" {
+  backlog = Backlog {
+    start: clock.Time { minute: 0 },
+    end: clock.Time { minute: 60 },
+    experts: [expert("Eli", until: 50), expert("Ana", from: 5)],
+    issues: [],
+  }
+
+  others = [issue(10, 5, "Ana", at: 10), issue(4, 5, "Eli"), issue(2, 5, "", at: 40)]
+  expect clash(backlog, issue(9, 5, "", at: 20), others)
+    == "can't be held with #2 #4 #10: "
+      + "#2 at 00:40, #9 at 00:20, #10 at 00:10, Eli until 00:50, Ana from 00:05"
+  expect clash(backlog, issue(9, 5, "Ana", at: 0), [])
+    == "can't be held: #9 at 00:00, Ana from 00:05"
+}
+
 // The tests below work out what each line should say, a minute at a time.
 
 fn drawn_plan(seed: Int, width: Int) -> Plan? {
