@@ -52,13 +52,16 @@ fn report_for(group: Backlog, options: Options) -> Text {
 
   selected = meeting.select(group)
   width = options.width else search.default_width(selected)
-  chosen = plan.make(selected, width) catch e { fail refusal(e, width) }
+  chosen = plan.make(selected, width) catch e { fail refusal(e, selected, width) }
   report.render(chosen)
 }
 
-fn refusal(reason: plan.NoPlan, width: search.Width) -> Failure {
+fn refusal(reason: plan.NoPlan, selected: meeting.Meeting, width: search.Width) -> Failure {
   message = match reason {
     :overbooked(why) => report.explain(why)
+    :impossible if selected.issues.any(issue => issue.at is not none) => {
+      "no agenda fits the experts' times and the fixed times"
+    }
     :impossible => "no agenda fits the experts' times"
     :not_found => "no valid agenda was found, but there may be one: try a --width above {width}"
   }

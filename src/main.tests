@@ -236,3 +236,17 @@ test "--fit gives the fixed times in a reason, and they help no issue to be take
       == CommandResult { stdout: at_example("{name}.txt") }
   })
 }
+
+test "a meeting that can't keep its fixed times is refused, and they're blamed" with scenarios {
+  why = "#2 can't start before 09:45 and must end by 10:00, but would take 20 minutes"
+  with_tool(() => {
+    expect run_command("", input: at_example("overrun.json")) == refused(1, why)
+    expect run_command("", input: gaps.replace(`["Ana"]`, `[], "at": "09:10"`))
+      == refused(1, "no agenda fits the experts' times and the fixed times")
+
+    // There's no time to select this one.
+    extra = `{"id": 5, "title": "E", "topic": "T", "minutes": 6, "experts": [], "at": "09:00"}`
+    expect run_command("", input: gaps.replace("[]}]", "[]}, {extra}]"))
+      == refused(1, "no agenda fits the experts' times")
+  })
+}
