@@ -113,6 +113,21 @@ test "the issues and the reasons are the model's" {
   expect kinds.size == 5 and kinds.all((_, count) => count > 30)
 }
 
+test "with fixed times too, the issues and the reasons are the model's" {
+  var taken = 0, clashes = 0
+  for seed in 0..1000 {
+    backlog = model.announced_backlog(u64(seed), issue_count: 1 + seed % 10)
+    choice = choose(backlog, none, known: [])
+    expect (choice.taken, choice.left_out) == model.fit(backlog)
+    taken += choice.taken.count(it => it.at is not none)
+    clashes += choice.left_out.count(left => {
+      left.reason is :clash(others) and others.any(it => it.at is not none)
+    })
+  }
+
+  expect taken > 100 and clashes > 30
+}
+
 // If a later issue had any part in an earlier one's fate, removing it could change that fate.
 test "at any width, no issue is left out for the sake of one whose turn is later" (seed: u64) {
   backlog = model.random_backlog(seed, issue_count: 12)

@@ -10,8 +10,15 @@ fn usual_plan(backlog: Backlog, width: Width) -> Plan? {
 }
 
 test "at any width, the plan is the usual one for the issues that aren't left out" {
+  has_fixed_times = each(false, true)
   for seed in 0..400 {
-    backlog = model.random_backlog(u64(seed), issue_count: 1 + seed % 16)
+    issue_count = 1 + seed % 16
+    backlog = if has_fixed_times {
+      model.announced_backlog(u64(seed), issue_count)
+    } else {
+      model.random_backlog(u64(seed), issue_count)
+    }
+
     for width in [1, 2, 100] {
       fitted = make(backlog, width)
       listed = fitted.left_out.map(left => left.issue.id)
@@ -30,6 +37,20 @@ test "at any width, the plan is the usual one for the issues that aren't left ou
       if usual_plan(backlog, width) is some(same) { expect fitted.plan == same }
     }
   }
+}
+
+test "a fixed time has no effect on an issue that's done, deferred or not selected" (seed: u64) {
+  backlog = model.announced_backlog(seed, issue_count: 8)
+  selected = meeting.select(backlog).issues
+  expect usual_plan(backlog, 100) == usual_plan(times_only_for(backlog, selected), 100)
+
+  open = backlog.issues.filter(it => it.status == :open)
+  expect make(backlog, 100) == make(times_only_for(backlog, open), 100)
+}
+
+fn times_only_for(backlog: Backlog, kept: [Issue]) -> Backlog {
+  issues = backlog.issues.map(it => if kept.has(it) { it } else { Issue { ..it, at: none } })
+  Backlog { ..backlog, issues }
 }
 
 // Ana's slot is from minute 10 to minute 20.

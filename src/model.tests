@@ -21,7 +21,7 @@ fn best_completion(meeting: Meeting, placed: List<(Size, Int)>, now: Int) -> Int
     next = meeting.issues[at]
     if left.any(other => next.vote_on == meeting.issues[other].id) { continue }
     for start in now..=latest {
-      if not can_attend(meeting, next, start) { continue }
+      if not can_start(meeting, next, start) { continue }
       if best_completion(meeting, placed + [(at, start)], start + next.minutes) is some(total) {
         totals.push(total)
       }
@@ -31,7 +31,8 @@ fn best_completion(meeting: Meeting, placed: List<(Size, Int)>, now: Int) -> Int
   totals.min()
 }
 
-fn can_attend(meeting: Meeting, held: Issue, start: Int) -> Bool {
+fn can_start(meeting: Meeting, held: Issue, start: Int) -> Bool {
+  if held.at is some(time) and time.minute != start { return false }
   meeting.experts.all(person => {
     not held.experts.has(person.name)
       or (person.from.minute <= start and start + held.minutes <= person.until.minute)
@@ -86,6 +87,29 @@ pub fn random_meeting(seed: u64, issue_count: Int, most_spare: Int) -> Meeting {
   Meeting { start, end, experts: needed, issues }
 }
 
+// Gives about a third of the issues a fixed time. Most of the times come from one agenda, so that
+// they can often be kept together. The rest are anywhere, even just outside the meeting.
+pub fn with_fixed_times(seed: u64, issues: [Issue], start: Int, end: Int) -> List<Issue> {
+  var rng = random.new(seed +% 2), now = start
+  issues.map(it => {
+    if rng.below(4) == 0 { now += 1 }
+    minute = if rng.below(8) == 0 { start - 1 + rng.below(end - start + 3) } else { now }
+    now += it.minutes
+    Issue { ..it, at: if rng.below(3) == 0 { Time { minute } } else { none } }
+  })
+}
+
+// Only one expert keeps their own times, or else few of these meetings could be held.
+pub fn announced_meeting(seed: u64, issue_count: Int, most_spare: Int) -> Meeting {
+  Meeting { start, end, experts, issues } = random_meeting(seed, issue_count, most_spare)
+  Meeting {
+    start,
+    end,
+    experts: experts.map(it => if it.name == "A" { it } else { expert(it.name) }),
+    issues: with_fixed_times(seed, issues, start, end),
+  }
+}
+
 // The same answer for meetings that have too many orders to try. For each set of issues, it works
 // out the least waiting with which they can be held by each minute. Nothing else is ever dropped.
 pub fn least_waiting_by_table(meeting: Meeting) -> Int? {
@@ -96,7 +120,7 @@ pub fn least_waiting_by_table(meeting: Meeting) -> Int? {
   discussions = issues.map(vote => bits_where(issues, it => vote.vote_on == it.id))
   is_possible = issues.map(it => {
     List.filled_by(length + 1, now => {
-      now + it.minutes <= length and can_attend(meeting, it, meeting.start + now)
+      now + it.minutes <= length and can_start(meeting, it, meeting.start + now)
     })
   })
 
@@ -136,6 +160,8 @@ fn lower(edit least: Int?, to: Int) { least = min(least else to, to) }
 test "the two models agree" (seed: u64) {
   meeting = random_meeting(seed, issue_count: 5, most_spare: 5)
   expect least_waiting_by_table(meeting) == least_waiting(meeting)
+  announced = announced_meeting(seed, issue_count: 5, most_spare: 5)
+  expect least_waiting_by_table(announced) == least_waiting(announced)
 }
 
 // A large meeting that's built around a valid agenda, which is its issues in order and with no
@@ -188,6 +214,14 @@ pub fn random_backlog(seed: u64, issue_count: Int) -> Backlog {
     end: Time { minute: end },
     experts: drawn.experts,
     issues,
+  }
+}
+
+pub fn announced_backlog(seed: u64, issue_count: Int) -> Backlog {
+  drawn = random_backlog(seed, issue_count)
+  Backlog {
+    ..drawn,
+    issues: with_fixed_times(seed, drawn.issues, drawn.start.minute, drawn.end.minute),
   }
 }
 

@@ -68,3 +68,24 @@ test "a long talk that has to come before three guests doesn't leave the old age
   expect 2 * attendance.total_waiting(meeting, plan.slots)
     < attendance.total_waiting(meeting, plan.by_topic)
 }
+
+test "with fixed times, a plan has the model's least waiting, and is refused only if it has none" {
+  set_time_limit(120s)
+  var impossible = 0, with_waiting = 0
+  for seed in 0..1000 {
+    meeting = model.announced_meeting(u64(seed), issue_count: 1 + seed % 10, most_spare: 12)
+    least = model.least_waiting_by_table(meeting) else {
+      expect make(meeting, 10_000) fails :impossible | :overbooked(_)
+      impossible += 1
+      continue
+    }
+
+    plan = make(meeting, 10_000)
+    expect plan.is_least and attendance.total_waiting(meeting, plan.slots) == least
+    fixed = plan.slots.filter(slot => slot.issue.at is not none)
+    expect fixed.all(slot => slot.issue.at?.minute == slot.start)
+    if least > 0 and not fixed.is_empty() { with_waiting += 1 }
+  }
+
+  expect impossible > 100 and with_waiting > 100
+}
