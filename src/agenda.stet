@@ -104,6 +104,22 @@ pub proof fn has_one_slot_for_each_issue(meeting: Meeting, slots: [Slot]) {
   claim slots.all_distinct(slot => slot.issue.id)
 }
 
+// Whoever comes for an issue at its announced time finds it starting, and nothing else in its way.
+pub proof fn announcement_is_true(meeting: Meeting, slots: [Slot], issue: Issue, time: Time) {
+  require is_valid(meeting, slots), meeting.issues.has(issue), issue.at == time
+
+  spec end = time.minute + issue.minutes
+  claim any slot in slots {
+    slot.issue == issue and slot.start == time.minute and slot.end == end
+  }
+
+  claim every slot in slots {
+    (slot.issue.id == issue.id) == (slot.start < end and time.minute < slot.end)
+  }
+
+  has_one_slot_for_each_issue(meeting, slots)
+}
+
 pub type Fault =
   | wrong_issues
   | wrong_times
@@ -143,7 +159,11 @@ fn has_right_times(meeting: Meeting, slots: [Slot]) -> Bool {
     == (gives_full_time(slots) and keeps_to_hours(meeting, slots) and never_overlaps(slots))
 
   var free_from = meeting.start
-  for slot in slots {
+  for done, slot in slots {
+    invariant free_from == if done == 0 { meeting.start } else { slots[done - 1].end }
+    invariant meeting.start <= free_from
+      and every earlier in slots[..done] { earlier.end <= free_from }
+
     if slot.start < free_from or slot.end > meeting.end { return false }
     if slot.end - slot.start != slot.issue.minutes { return false }
     free_from = slot.end

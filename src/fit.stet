@@ -26,6 +26,11 @@ pub fn make(backlog: Backlog, width: Width?) -> Fitted {
     }
   }
 
+  // No issue is made to fit by changing it, as by dropping its fixed time.
+  claim if succeeds {
+    every slot in result.plan.slots { backlog.issues.has(slot.issue) }
+  }
+
   known = usual_agenda(meeting.select(backlog), width)
   Choice { taken, slots, left_out } = choices.choose(backlog, width, known)
 
