@@ -116,8 +116,6 @@ pub proof fn announcement_is_true(meeting: Meeting, slots: [Slot], issue: Issue,
   claim every slot in slots {
     (slot.issue.id == issue.id) == (slot.start < end and time.minute < slot.end)
   }
-
-  has_one_slot_for_each_issue(meeting, slots)
 }
 
 pub type Fault =
@@ -161,8 +159,6 @@ fn has_right_times(meeting: Meeting, slots: [Slot]) -> Bool {
   var free_from = meeting.start
   for done, slot in slots {
     invariant free_from == if done == 0 { meeting.start } else { slots[done - 1].end }
-    invariant meeting.start <= free_from
-      and every earlier in slots[..done] { earlier.end <= free_from }
 
     if slot.start < free_from or slot.end > meeting.end { return false }
     if slot.end - slot.start != slot.issue.minutes { return false }

@@ -61,7 +61,7 @@ pub fn choose(backlog: Backlog, width: Width?, known: List<Slot>) -> Choice {
   for done, issue in turns {
     invariant every left in choice.left_out { is_real_clash(backlog, left) }
     invariant every left in choice.left_out { turns[..done].has(left.issue) }
-    invariant lists_open_issues_once(backlog, choice.left_out)
+    invariant lists_open_issues_once(backlog, choice.left_out)  // Each issue has only one turn.
     invariant every had in turns[..done] {
       choice.has_taken(had) or is_listed(had.id, choice.left_out)
     }
