@@ -55,10 +55,16 @@ def check(meeting):
     assert [number for number, _ in rows] == [it["id"] for it in turns if it["id"] not in held]
     assert report == run(keeping(meeting, held, "deferred")).stdout
 
+    fixed = {it["id"]: it["at"] for it in meeting["issues"] if "at" in it}
+    for start, number in re.findall(r"^(\d\d:\d\d)\S+ +#(\d+)", report, re.M):
+        assert fixed.get(int(number), start) == start, number
+
     for number, why in rows:
         if why.startswith("can't be held"):
-            named = {int(other) for other in re.findall(r"#(\d+)", why)}
+            named = {int(other) for other in re.findall(r"#(\d+)", why.split(":")[0])}
             assert named <= held and run(keeping(meeting, named | {number}, "done")).returncode == 1
+            times = [f"#{it} at {fixed[it]}" for it in sorted(named | {number}) if it in fixed]
+            assert re.findall(r"#\d+ at [\d:]+", why) == times, why
     return [why for _, why in rows]
 
 
@@ -66,6 +72,14 @@ for seed, lengths in enumerate([[5, 10, 15, 20, 30], [5, 5, 10], range(2, 11)]):
     reasons = check(full_day(seed, lengths))
     assert any(why.startswith("can't be held with") for why in reasons)
     assert not any(why.startswith("no agenda was found") for why in reasons)
+
+# A day with lunch, in which every fifth issue has been announced for some half hour.
+day = full_day(3, [5, 10, 15, 20, 30])
+for issue in day["issues"][::5]:
+    issue["at"] = clock(540 + issue["id"] * 210 % 450)
+lunch = dict(id=81, title="Lunch", topic="T", minutes=60, experts=[], at="12:00", priority=9)
+day["issues"].append(lunch)
+assert any("#81 at 12:00" in why for why in check(day))
 
 # A long backlog, in which a guest's half hour is asked for again and again.
 issues = [dict(id=n + 1, title="T", topic="T", minutes=10, experts=["E"]) for n in range(10_000)]

@@ -16,7 +16,7 @@ def minute(text):
     return int(text[:2]) * 60 + int(text[3:])
 
 
-def make_meeting(lengths, expert_count, spare, limited_share, unselected):
+def make_meeting(lengths, expert_count, spare, limited_share, unselected, fixed_every):
     """Builds the meeting around a hidden valid agenda, so that there's always one to find."""
     rng = random.Random(len(lengths))
     names = [f"E{n}" for n in range(expert_count)]
@@ -27,6 +27,8 @@ def make_meeting(lengths, expert_count, spare, limited_share, unselected):
         issue = dict(id=number, title="T", topic=f"T{rng.randrange(6)}", minutes=length, experts=needed)
         if issues and rng.random() < 0.15:
             issue["vote_on"] = rng.choice([it["id"] for it in issues if "vote_on" not in it])
+        if fixed_every and number % fixed_every == 0:
+            issue["at"] = clock(now)
         for name in needed:
             stays[name] = (stays.get(name, (now,))[0], now + length)
         issues.append(issue)
@@ -65,6 +67,7 @@ def check(meeting, selected_count, printed):
     for (start, end, _), issue in zip(rows, order):
         assert minute(start) >= now and minute(end) - minute(start) == issue["minutes"], issue
         assert "vote_on" not in issue or issue["vote_on"] in held, issue
+        assert issue.get("at", start) == start, issue
         now = minute(end)
         held.add(issue["id"])
     assert now <= minute(meeting["end"])
@@ -86,11 +89,13 @@ def check(meeting, selected_count, printed):
     total, old_total = (sum(stay[2] for stay in it.values()) for it in (stays, old_stays))
     assert f"Waiting in this order: {total:,} minutes" in printed
     assert f"Waiting sorted by topic: {old_total:,} minutes" in printed
-    assert total < old_total
+
+    # Fixed times can force more waiting than in an order that ignores them.
+    assert total < old_total or any("at" in issue for issue in order)
 
 
-def run(lengths, expert_count, spare, limited_share, unselected=0):
-    meeting = make_meeting(lengths, expert_count, spare, limited_share, unselected)
+def run(lengths, expert_count, spare, limited_share, unselected=0, fixed_every=None):
+    meeting = make_meeting(lengths, expert_count, spare, limited_share, unselected, fixed_every)
     began = time.monotonic()
     printed = subprocess.check_output([os.environ["PROGRAM"]], input=json.dumps(meeting), text=True)
     print(f"{len(lengths)} issues took {time.monotonic() - began:.1f} s")
@@ -106,3 +111,6 @@ run([5, 10, 15, 25] * 10, 20, 120, 0.5)
 
 # The most issues that a day can hold.
 run([1] * 1440, 50, 0, 0)
+
+# A day with no minute to spare around five fixed times.
+run([5, 10, 15, 25] * 10, 20, 0, 0, fixed_every=8)
