@@ -42,6 +42,27 @@ If the selected issues can't all be held, the meeting is refused, and the messag
 | 4 | No valid agenda was found, but the search was cut short. A larger `--width` might find one, or there may be none. |
 | 5 | The old module's selection was wrong. |
 
+## Starting an issue at its announced time
+An issue with an `at` field starts at exactly that time, and the others go around it with as little waiting as can be found. Any number of issues may have one. Lunch is just an issue that needs no experts:
+
+    {"id": 3, "title": "Lunch", "topic": "General", "minutes": 60, "experts": [], "at": "12:00", "priority": 9}
+
+    tmp/main examples/at/lunch.json
+
+    Time         Issue  Topic    Title                Experts
+    11:00-11:40  #2     Fonts    Color fonts          Bo
+    11:40-12:00  #5     Text     Ruby overhang        Ana, Bo
+    12:00-13:00  #3     General  Lunch
+    13:00-13:20  #1     Color    Wide-gamut blending  Ana, Eli
+    13:20-14:00  #4     Layout   Masonry              Ana, Chen
+    …
+
+Ana is needed both before and after lunch, so she waits through it.
+
+A fixed time doesn't help an issue to be selected, which is why this lunch has a high priority. It has no effect on an issue that's done, deferred or not selected. If the selected issues can't all be held at their times, the meeting is refused.
+
+The order by topic ignores fixed times. If it misses one, the report says that it isn't valid, and it may have less waiting than any agenda that is.
+
 ## Putting off what can't be held
 With `--fit`, the command never exits with 1 or 4. Open issues have their turns as in the old selection, by priority and then by number, but each is only taken if some valid agenda holds it and everything taken so far. The report is the one for the same file with the other issues deferred, so a meeting that gets an agenda without `--fit` gets the same one. A list of any open issues that were left out follows it.
 
@@ -52,7 +73,7 @@ With `--fit`, the command never exits with 1 or 4. Open issues have their turns 
     #2        Underline offsets  can't be held with #4 #5: Dara from 10:00
     #3        Color fonts        can't be held: Eli until 09:45, Dara from 10:00
 
-Each gets the first of these reasons that applies. After a colon come the experts whom it or the named issues need, and who aren't there for the whole meeting.
+Each gets the first of these reasons that applies. After a colon come any fixed times of that issue and the named ones, in order of number. Then come the experts whom they need, and who aren't there for the whole meeting, as in `can't be held with #7: #7 at 09:00, Eli until 09:30`.
 
 | Why | Meaning |
 |-|-|
@@ -62,9 +83,9 @@ Each gets the first of these reasons that applies. After a colon come the expert
 | `can't be held with #4 #5: …` | It clashes with those issues. They're what remains of those taken before it, and of any discussion that it brings, once each that's surely not needed for the clash has been dropped, earliest first. |
 | `no agenda was found: try a larger --width` | A search was cut short before it could tell. |
 
-Whether some issues can be held is settled by a second, much quicker search, which tries at most `--width` agendas each time. At the default width it's seldom cut short. That mostly happens when the day is nearly full and experts' times fall between the issues' lengths, as with a guest at 10:07 among issues of 5, 10 and 15 minutes.
+Whether some issues can be held is settled by a second, much quicker search, which tries at most `--width` agendas each time. At the default width it's seldom cut short. That mostly happens when the day is nearly full and experts' times or fixed times fall between the issues' lengths, as with a guest at 10:07 among issues of 5, 10 and 15 minutes.
 
-A full day of 80 open issues and 25 experts usually takes under five seconds, and the hardest that was tried took 15. A day of 1,440 one-minute issues takes about a minute.
+A full day of 80 open issues and 25 experts usually takes under five seconds, and the hardest that was tried took 15. A day of 1,440 one-minute issues takes about a minute, or a minute and a half if all have fixed times and two of those clash.
 
 ## The input
 It's JSON, from a file or standard input. [examples/styles.json](examples/styles.json) is a whole one. Times are HH:MM, from 00:00 to 24:00.
@@ -80,6 +101,7 @@ It's JSON, from a file or standard input. [examples/styles.json](examples/styles
 | | `priority` | The highest is selected first. The default is 0. |
 | | `status` | `open` (the default), `deferred` or `done`. Only open issues are selected. |
 | | `vote_on` | Makes it a vote, and gives the id of its discussion |
+| | `at` | The time at which it has to start, if that's been announced |
 
 ## How sure it is
 **Checked on every run,** by a check that's proved to enforce exactly these rules, and that no agenda can skip. The program panics if the search breaks one.
@@ -87,13 +109,14 @@ It's JSON, from a file or standard input. [examples/styles.json](examples/styles
 - Items keep to the meeting's hours and never overlap.
 - Each item's experts are available for all of it.
 - A vote starts only after its discussion has ended, if both are at this meeting.
+- An issue with a fixed time starts at exactly that time.
 
 The run also checks that the search's agenda has just the waiting that the search counted for it, and that two sets of issues which it treats as one are the same. It panics if not. With `--fit`, each agenda that the quick search finds is checked against the same rules.
 
 **Proved,** for a meeting of any size, in every run that doesn't panic
 - If the waiting is called "the least possible", no valid agenda has less, in any order and with any pauses. So nothing that the search drops, because it's beaten, too late or bound to wait too long, could have done better. This rests on the checks above.
 - The command only exits with 1 if no agenda is valid.
-- If a refusal names issues, they're different issues of this meeting, the minutes are their total, and that doesn't fit between the two times. None of them can start before the first time, given the meeting's hours and its experts' times. None can end after the second, given those and the time that a vote on it needs.
+- If a refusal names issues, they're different issues of this meeting, the minutes are their total, and that doesn't fit between the two times. None of them can start before the first time, given the meeting's hours, its experts' times and any fixed time. None can end after the second, given those and the time that a vote on it needs.
 - If the old agenda is valid, the meeting is never refused, and the total waiting is no more than the old agenda's. The old agenda is the order by topic, from the start of the meeting and with no pause.
 - The meeting has just the issues that the old module returned, and every listed expert whom they need. If that selection is refused, the command exits with 5.
 - An expert's joining and leaving times are the start of their first item and the end of their last. Their waiting is the sum of the gaps between their items.
@@ -101,6 +124,7 @@ The run also checks that the search's agenda has just the waiting that the searc
 With `--fit`, those hold for the issues that were taken, and these are proved too:
 - If an issue is listed as one that can't be held, alone or with certain others, no valid agenda holds them, whatever else it has.
 - Every open issue is on the agenda or in the list, and not both. The list has only open issues, once each. That the old module keeps every issue that was taken is checked on every run, and the command exits with 5 if it doesn't.
+- Each issue on the agenda is as the file gives it, so none is made to fit by losing its fixed time.
 - A turn never gives up an issue that was taken earlier. A clash that's found at an issue's turn names only issues that were already taken, or its own discussion.
 - The command never exits with 1 or 4.
 
@@ -112,6 +136,7 @@ The proofs start from the file as it was read. They stop at the figures and reas
 - The rest of `--fit`'s choice: the order of the turns, that an issue which can be held is taken, which reason is given, and that a clash names no more issues than it should. Up to 10 issues, they're compared with a model that uses the exact table.
 - That `--fit` prints the same report as the file with the left-out issues deferred, and keeps an agenda that the meeting gets without it. That's tried on drawn backlogs at narrow widths, and the first on full days too.
 - That the quick search passes its check and is seldom cut short. It's compared with the exact table up to 9 issues, and tried on meetings of 25 to 64 issues that are known to have an agenda.
+- That both searches do as well with fixed times. Up to 10 issues, the least waiting and `--fit`'s choice are compared with the exact table, and a few full days are tried. That a fixed time has no effect on an issue that's done, deferred or not selected is tried on drawn backlogs.
 - That a refusal names issues whenever some don't fit between two times.
 - The Go module and the call to it. The selection and the order by topic are compared with a model on drawn backlogs.
 - That a wrong selection is refused, as when it has a vote whose discussion is neither done nor selected. A run doesn't notice one that only leaves out an issue, or is in the wrong order.
