@@ -111,24 +111,25 @@ It's JSON, from a file or standard input. [examples/styles.json](examples/styles
 - A vote starts only after its discussion has ended, if both are at this meeting.
 - An issue with a fixed time starts at exactly that time.
 
-The run also checks that the search's agenda has just the waiting that the search counted for it, and that two sets of issues which it treats as one are the same. It panics if not. With `--fit`, each agenda that the quick search finds is checked against the same rules.
+The search also checks its own bookkeeping, such as the waiting that it counted, and panics if that's wrong. With `--fit`, each agenda that the quick search finds is checked against the rules above.
 
-**Proved,** for a meeting of any size, in every run that doesn't panic
-- If the waiting is called "the least possible", no valid agenda has less, in any order and with any pauses. So nothing that the search drops, because it's beaten, too late or bound to wait too long, could have done better. This rests on the checks above.
+**Proved,** for a meeting of any size, in every run that passes those checks
+- If the waiting is called "the least possible", no valid agenda has less, in any order and with any pauses.
 - The command only exits with 1 if no agenda is valid.
-- If a refusal names issues, they're different issues of this meeting, the minutes are their total, and that doesn't fit between the two times. None of them can start before the first time, given the meeting's hours, its experts' times and any fixed time. None can end after the second, given those and the time that a vote on it needs.
-- If the old agenda is valid, the meeting is never refused, and the total waiting is no more than the old agenda's. The old agenda is the order by topic, from the start of the meeting and with no pause.
-- The meeting has just the issues that the old module returned, and every listed expert whom they need. If that selection is refused, the command exits with 5.
+- If a refusal names issues, they really have to be held between the two times that it gives. Its minutes are their total, and that doesn't fit.
+- If the order by topic is valid, when it's run from the meeting's start with no pause, the meeting is never refused and the total waiting is no more than in that order. With a fixed time, that order is seldom valid.
+- The meeting has just the issues that the old module selected, and every expert whom they need. If the command finds fault with that selection, it exits with 5.
 - An expert's joining and leaving times are the start of their first item and the end of their last. Their waiting is the sum of the gaps between their items.
 
-With `--fit`, those hold for the issues that were taken, and these are proved too:
-- If an issue is listed as one that can't be held, alone or with certain others, no valid agenda holds them, whatever else it has.
-- Every open issue is on the agenda or in the list, and not both. The list has only open issues, once each. That the old module keeps every issue that was taken is checked on every run, and the command exits with 5 if it doesn't.
+With `--fit`, the checks and proofs above apply to a copy of the file in which the left-out issues are deferred. That the copy keeps the file's hours and the experts' times is only tested. These are proved too:
+- If an issue is listed as one that can't be held, alone or with certain others, no valid agenda holds them, whatever else it has. The other reasons, such as `no time left`, are only tested.
+- Every open issue is on the agenda or in the list, and not both. The list has only open issues, once each.
 - Each issue on the agenda is as the file gives it, so none is made to fit by losing its fixed time.
-- A turn never gives up an issue that was taken earlier. A clash that's found at an issue's turn names only issues that were already taken, or its own discussion.
+- An issue that was taken is never given up at a later turn. If the old module then drops one, the command exits with 5.
+- An issue is only said to clash with issues that were already taken, or with its own discussion.
 - The command never exits with 1 or 4.
 
-The proofs start from the file as it was read. They stop at the figures and reasons that are printed, except that the line which begins "Waiting in this order" is proved as text.
+The proofs are about what the command works out, once the file has been read. Reading the file is only tested. So is printing each figure, name and time in its right place, except in the line that begins "Waiting in this order". Nothing is proved about how long a run takes.
 
 **Only tested**
 - That the search passes its checks, and that it's complete on ordinary meetings and says so. Up to 7 issues, it's compared with a model that tries every order and every pause, and up to 14 with an exact table. On larger meetings, only its checks and the rules are tried.
