@@ -32,3 +32,61 @@ README.md or NOTES.md allows each of these, but they could hurt a chair.
 - The 400 days above, where an exact search was asked about each "no agenda was found". It found no such issue that could have been held.
 - Bad and repeated `at` fields, control codes and wide characters, the largest numbers and priorities, extreme widths, and a backlog of 50,000 issues.
 - Input that's empty, cut short, doubled, a folder or the program's own output. Also a full disk, and the program reached through a link.
+
+## 2027-01-07, second review, of e63f67f
+This one looked where the first didn't: at full days with no `at`, long backlogs and the quality of large agendas. It found two bugs, both in `--fit` on days with guests who have short slots. No run gave an invalid agenda, a false "can't be held" or a panic.
+
+### Bug 1: `--fit` leaves out an issue that can be held, and gives its slot to one of lower priority
+Eight guests each come for one talk, and Ana has 19 issues of 15 or 20 minutes. #1 to #25 have priority 5, and #26 and #27 have priority 0. `python3 day.py N` prints the file with the first N issues:
+
+```python
+import json, sys
+slots = [("13:10", "13:30", 20), ("11:20", "11:40", 20), ("09:05", "09:20", 15), ("14:55", "15:25", 30),
+         ("10:10", "10:25", 15), ("16:05", "16:35", 30), ("12:30", "12:50", 20), ("12:00", "12:15", 15)]
+lengths = [20, 20, 15, 15, 20, 15, 20, 20, 15, 15, 20, 20, 15, 20, 15, 20, 15, 15, 20]
+experts = [{"name": "Ana"}] + [{"name": f"Guest {a}", "from": a, "until": b} for a, b, _ in slots]
+rows = [(f"Guest {a}", minutes) for a, _, minutes in slots] + [("Ana", minutes) for minutes in lengths]
+issues = [dict(id=n, title="T", topic="A", minutes=minutes, experts=[name], priority=5 if n < 26 else 0)
+          for n, (name, minutes) in enumerate(rows, 1)]
+print(json.dumps(dict(start="09:00", end="17:00", experts=experts, issues=issues[:int(sys.argv[1])])))
+```
+
+| N | What `tmp/main --fit` did |
+|-|-|
+| 25 | It held all 25, with #25 at 16:35-16:50. |
+| 26 | It left out #25 and #26, each as "no agenda was found: try a larger --width". |
+| 27 | It left out the same two, and held #27 at 16:35-16:55. |
+
+- **The right answer** is #1 to #25 each time. The ticket for `--fit` (c51667e) takes an issue if some valid agenda holds it and everything taken so far, and the run with 25 prints such an agenda. So does the run with 27, in effect: #25 takes 15 minutes and #27 takes 20, and both need only Ana, so #25 fits in the very slot that #27 got.
+- **Why it counts.** README.md allows a search to be cut short, and the list does say so. But rule 9 in NOTES.md says that an issue is never left out for the sake of one that was taken after its turn. Here, adding two issues of lower priority to the file takes #25 off the agenda and puts one of them in its place.
+- The same happens with 27 if the eight talks have `at` in place of guests. `--width 100000` doesn't help. `--width 300000` gives the right answer, in 66 s.
+- It's rare. Of 82 drawn days of this kind that were compared with an exact search, this one alone had the wrong issues.
+
+### Bug 2: `--fit` takes four minutes on a working day with no fixed times
+This looks like the first review's bug, but it needs no `at` and takes nearly twice as long, so try any cure on both files. A guest comes for the last quarter of each of seven hours, and Ana has a backlog of 10-, 20- and 30-minute issues:
+
+```python
+import json
+experts = [dict(name="Ana")]
+issues = [dict(id=n, title="T", topic="A", minutes=10 + n % 3 * 10, experts=["Ana"]) for n in range(1, 81)]
+for issue, hour in zip(issues, range(9, 16)):
+    experts.append({"name": f"Guest{hour}", "from": f"{hour:02}:45", "until": f"{hour + 1}:00"})
+    issue.update(minutes=15, experts=[f"Guest{hour}"], priority=9)
+print(json.dumps(dict(start="09:00", end="17:00", experts=experts, issues=issues)))
+```
+
+- **The right answer** is #1 to #24, in seconds. The ticket for `--fit` asks for under half a minute on eight hours, 80 open issues and 25 experts, half of them late or early, and this day has only eight experts. README.md says that the hardest that was tried took 15 s. A short Python search finds the same 24 in under 0.01 s.
+- **What it did.** `tmp/main --fit day.json` took 246 s on an idle machine, and then printed the right issues. Of the other 56, it said of 19 that they can't be held, and of 37 "no agenda was found". With `--width 100` it holds the same issues with the same waiting in 0.15 s, though it then settles none of the 56.
+- **It isn't just this file.** Of 160 drawn days with 80 issues and 2 to 12 guests, eight took over 30 s and six over a minute, with four running at once. One was stopped at 280 s. In all eight, each guest's slot was exactly as long as the talk.
+
+### For the owner to decide
+1. **`--fit` says "try a larger --width", but not larger than what.** The default depends on the meeting and isn't printed, as it is with exit 4. On bug 1's file 100,000 is too little, and on the 80-issue day that it came from, 1,000,000 was stopped after two minutes. Should the list give the width that was used?
+
+### What else was tried, with no bug found
+- `--fit` on 500 days of 80 issues and 25 experts, half of them late or early, with no `at`. The slowest took 7 s. Also on 80 backlogs of 200 to 1,000 issues whose chair leaves early (14 s at most), and on one of 3,000 issues and 300 experts (8 s).
+- The issues that `--fit` chose on 300 crowded days, fed back without `--fit`. Each got the same report, so at the default width none needed the agenda that's made with no thought of waiting.
+- 400 days of 24 to 96 issues, built from an agenda in which nobody waits. All got 0 minutes. And 160 full days of many short issues, built from a known agenda with guests and votes. All got an agenda.
+- 100 days whose order by topic only needs a late start. The new agenda always had far less waiting than that order, and moving one issue at a time improved it by 7% at most.
+- Time and memory: 150 meetings of 16 to 30 issues (8 s and 122 MB at most), a backlog of a million issues (2 s and 610 MB), and 40 issues at `--width 500000` (111 s and 1.3 GB).
+- Other encodings, NULs and direction marks, numbers that aren't whole, nulls, ids above 2^53, an expert named twice in an issue, names that look alike, deep nesting and a 20 MB topic.
+- Odd options, closed input and output, an empty environment, a missing tmp/main.foreign, and signals during a search, which left no process behind.
