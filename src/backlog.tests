@@ -32,6 +32,11 @@ test "names and numbers have to be unique, and known where they're used" {
   expect complaint(`"vote_on": 1`, `"vote_on": 2`) == "#2 is a vote on #2, which is itself a vote"
 }
 
+test "an issue can't name an expert twice, even if it isn't open" {
+  expect complaint(`["Ana", "Bo"]`, `["Ana", "Ana"]`) == `#1 names "Ana" twice`
+  expect complaint(`"experts": []`, `"experts": ["Bo", "Ana", "Bo"]`) == `#2 names "Bo" twice`
+}
+
 test "a bad value is refused with its place" {
   expect complaint(`"minutes": 5`, `"minutes": 0`) == `"issues[1].minutes": must be 1 to 1440`
   expect complaint("09:15", "9.15") == `"experts[0].from": must be a time from 00:00 to 24:00`

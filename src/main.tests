@@ -107,6 +107,15 @@ test "input that's missing or wrong ends with 2" with scenarios {
   })
 }
 
+test "an expert who's named twice on one issue ends with 2, even if it's done" with scenarios {
+  input = awkward.replace(`["Ana", "Cy"]`, `["Cy", "Ana", "Cy"], "status": "done"`)
+  stderr = "agenda: #3 names \"Cy\" twice\n"
+  with_tool(() => {
+    expect run_command("", input: input) == CommandResult { exit_code: 2, stderr }
+    expect run_command("--fit", input: input) == CommandResult { exit_code: 2, stderr }
+  })
+}
+
 test "a title can't send control codes to the terminal" with scenarios {
   with_tool(() => {
     printed = run_command("", input: styles.replace("Ruby ", `Ruby\u001b\n`)).stdout
