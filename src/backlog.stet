@@ -48,8 +48,17 @@ pub Mistake is Shown {
   }
 }
 
+// No list in the file has a name or a number twice.
+pub spec fn has_no_repeats(backlog: Backlog) -> Bool {
+  backlog.experts.all_distinct(expert => expert.name)
+    and backlog.issues.all_distinct(issue => issue.id)
+    and every issue in backlog.issues { issue.experts.all_distinct(name => name) }
+}
+
 // Unknown fields are refused, since a misspelled `until` or `vote_on` would silently drop a rule.
 pub fn parse(source: [u8]) -> Backlog {
+  claim if succeeds { has_no_repeats(result) }
+
   backlog = json.decode_strict<Backlog>(source)
   refuse_null_times(source)
   check_experts(backlog)
@@ -67,8 +76,16 @@ fn refuse_null_times(source: [u8]) {
 }
 
 fn check_experts(backlog: Backlog) {
+  claim if succeeds { backlog.experts.all_distinct(expert => expert.name) }
+  claim if succeeds {
+    every issue in backlog.issues { issue.experts.all_distinct(name => name) }
+  }
+
   var names = Set<Text>()
-  for expert in backlog.experts {
+  for done, expert in backlog.experts {
+    invariant every had in backlog.experts[..done] { names.has(had.name) }
+    invariant backlog.experts[..done].all_distinct(it => it.name)
+
     if not names.add(expert.name) { fail Mistake.repeated_expert(expert.name) }
   }
 
@@ -80,8 +97,13 @@ fn check_experts(backlog: Backlog) {
 }
 
 fn check_votes(issues: [Issue]) {
+  claim if succeeds { issues.all_distinct(issue => issue.id) }
+
   var is_vote = Map<Id, Bool>()
-  for issue in issues {
+  for done, issue in issues {
+    invariant every had in issues[..done] { is_vote.has(had.id) }
+    invariant issues[..done].all_distinct(it => it.id)
+
     if is_vote.has(issue.id) { fail Mistake.repeated_issue(issue.id) }
     is_vote[issue.id] = issue.vote_on is not none
   }
