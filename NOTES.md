@@ -24,7 +24,7 @@ None. The owner has settled the earlier ones, and the answers are among the rule
 - The selection passes over an issue that doesn't fit, and goes on to the next. Equal priorities go by issue number.
 - A vote is selected only if its discussion is done or selected. A vote that outranks its open discussion brings it along, if both fit.
 - The old order compares topics by their bytes, so capitals come first, and then goes by issue number.
-- A file is refused if it has an unknown field, a repeated name or number, an unlisted expert or discussion, or a vote on a vote, even in an issue that isn't selected.
+- A file is refused if it has an unknown field, a repeated name or number, an unlisted expert or discussion, or a vote on a vote, even in an issue that isn't selected. That includes an expert who's named twice on one issue.
 - `"at": null` isn't a time, so it's refused, as a null `from` or `until` is. A time outside the meeting's hours is read, and then its issue can't be held.
 - A fixed time plays no part in the selection or the turns. So with `--fit`, an issue that has one is left out if those taken before it leave it no room.
 - If the old agenda is valid and the search finds nothing with less waiting, the old one is printed.

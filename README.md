@@ -97,7 +97,7 @@ It's JSON, from a file or standard input. [examples/styles.json](examples/styles
 | an expert | `name` | |
 | | `from`, `until` | When they're available. Either may be left out. |
 | an issue | `id`, `title`, `topic`, `minutes` | The id is a positive number. |
-| | `experts` | The names of those who have to be there |
+| | `experts` | The names of those who have to be there, once each |
 | | `priority` | The highest is selected first. The default is 0. |
 | | `status` | `open` (the default), `deferred` or `done`. Only open issues are selected. |
 | | `vote_on` | Makes it a vote, and gives the id of its discussion |

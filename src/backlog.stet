@@ -32,6 +32,7 @@ Backlog is Json
 pub type Mistake =
   | repeated_expert(name: Text)
   | repeated_issue(id: Id)
+  | named_twice(id: Id, name: Text)
   | unknown_expert(id: Id, name: Text)
   | unknown_discussion(vote: Id, target: Id)
   | vote_on_vote(vote: Id, target: Id)
@@ -41,6 +42,7 @@ pub Mistake is Shown {
     match self {
       :repeated_expert(name) => "two experts are named {json.quote(name)}"
       :repeated_issue(id) => "two issues are numbered {id}"
+      :named_twice(id, name) => "#{id} names {json.quote(name)} twice"
       :unknown_expert(id, name) => "#{id} needs {json.quote(name)}, who isn't among the experts"
       :unknown_discussion(vote, target) => "#{vote} is a vote on #{target}, which isn't listed"
       :vote_on_vote(vote, target) => "#{vote} is a vote on #{target}, which is itself a vote"
@@ -90,8 +92,10 @@ fn check_experts(backlog: Backlog) {
   }
 
   for issue in backlog.issues {
+    var named = Set<Text>()
     for name in issue.experts {
       if not names.has(name) { fail Mistake.unknown_expert(issue.id, name) }
+      if not named.add(name) { fail Mistake.named_twice(issue.id, name) }
     }
   }
 }
