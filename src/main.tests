@@ -259,3 +259,49 @@ test "a meeting that can't keep its fixed times is refused, and they're blamed" 
       == refused(1, "no agenda fits the experts' times")
   })
 }
+
+const crowded_out = """
+  \{"start": "11:00", "end": "14:00", "experts": [\{"name": "Ana"}],
+   "issues": [
+    \{"id": 1, "title": "Wide-gamut blending", "topic": "Color", "minutes": 60, "experts": ["Ana"]},
+    \{"id": 2, "title": "Color fonts", "topic": "Fonts", "minutes": 60, "experts": ["Ana"]},
+    \{"id": 3, "title": "Masonry", "topic": "Layout", "minutes": 60, "experts": ["Ana"]},
+    \{"id": 4, "title": "Lunch", "topic": "General", "minutes": 60, "experts": [], "at": "12:00"}]}
+  """
+
+test "a lunch that wasn't selected gets a warning, and the agenda is as without it" with scenarios {
+  stdout = """
+    Time         Issue  Topic   Title                Experts
+    11:00-12:00  #1     Color   Wide-gamut blending  Ana
+    12:00-13:00  #2     Fonts   Color fonts          Ana
+    13:00-14:00  #3     Layout  Masonry              Ana
+
+    Expert  Joins  Leaves  Waits  Waits by topic
+    Ana     11:00  14:00       0               0
+
+    Waiting in this order: 0 minutes (the least possible)
+    Waiting sorted by topic: 0 minutes (#1 #2 #3)
+
+    """
+  stderr = "agenda: #4 is fixed at 12:00 but wasn't selected\n"
+  with_tool(() => {
+    expect run_command("", input: crowded_out) == CommandResult { stdout, stderr }
+  })
+}
+
+test "there's a warning even if nothing was selected, but only for an open issue" with scenarios {
+  input = """
+    \{"start": "09:00", "end": "09:30", "experts": [],
+     "issues": [
+      \{"id": 7, "title": "A", "topic": "T", "minutes": 45, "experts": [], "at": "09:00"},
+      \{"id": 3, "title": "B", "topic": "T", "minutes": 10, "experts": [], "at": "09:05",
+       "status": "done"},
+      \{"id": 5, "title": "C", "topic": "T", "minutes": 10, "experts": [], "at": "09:20",
+       "status": "deferred"}]}
+    """
+  stdout = "No issue was selected for this meeting.\n"
+  stderr = "agenda: #7 is fixed at 09:00 but wasn't selected\n"
+  with_tool(() => {
+    expect run_command("", input: input) == CommandResult { stdout, stderr }
+  })
+}
