@@ -1,6 +1,9 @@
 // These tests run the real main, and the real Go module, on a simulated machine.
+import json
 import server/scenarios { CommandResult, run_command, start_command }
+import ./clock
 import ./legacy { Legacy }
+import ./model
 
 const styles: Str = embed "../examples/styles.json"
 const styles_agenda: Str = embed "../examples/styles.txt"
@@ -303,5 +306,36 @@ test "there's a warning even if nothing was selected, but only for an open issue
   stderr = "agenda: #7 is fixed at 09:00 but wasn't selected\n"
   with_tool(() => {
     expect run_command("", input: input) == CommandResult { stdout, stderr }
+  })
+}
+
+test "an open issue with a fixed time is always held then, listed or warned of" with scenarios {
+  with_tool(() => {
+    var warned = 0
+    for seed in 0..200 {
+      group = model.announced_backlog(u64(seed), issue_count: 1 + seed % 12)
+      plain = run_command("", input: json.encode(group))
+      fitted = run_command("--fit", input: json.encode(group))
+      var warnings = ""
+      for issue in group.issues.sorted_by(it => it.id) {
+        time = issue.at else continue
+        if issue.status != :open { continue }
+        row = "{time}-{clock.format(time.minute + issue.minutes)}  #{issue.id} "
+        expect fitted.stdout.contains(row) or fitted.stdout.contains("\n#{issue.id} ")
+        if not plain.stdout.contains(row) {
+          warnings.add("agenda: #{issue.id} is fixed at {time} but wasn't selected\n")
+        }
+      }
+
+      expect fitted.stderr == ""
+      if plain.exit_code == 0 {
+        expect plain.stderr == warnings
+        if warnings.lines().size > 1 { warned += 1 }
+      } else {
+        expect plain.exit_code == 1 and plain.stderr.lines().size == 1
+      }
+    }
+
+    expect warned > 5
   })
 }
