@@ -15,7 +15,7 @@ None. The owner has settled the earlier ones, and the answers are among the rule
 9. An issue is never left out for the sake of one that was taken after its turn.
 10. If I'm told that an issue can't be held, alone or with certain others, no valid agenda holds them.
 11. With `--fit` the command never exits with 1 or 4, and a meeting that gets an agenda without it gets the same one.
-12. An issue with a fixed time is never on the agenda at any other time.
+12. An issue with a fixed time is never on the agenda at any other time. If it's open and isn't on the agenda that's printed, I'm told.
 
 ## Other rules
 - An agenda may have pauses, and may begin late. A pause counts as waiting for everyone who has joined and can't leave yet.

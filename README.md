@@ -59,7 +59,11 @@ An issue with an `at` field starts at exactly that time, and the others go aroun
 
 Ana is needed both before and after lunch, so she waits through it.
 
-A fixed time doesn't help an issue to be selected, which is why this lunch has a high priority. It has no effect on an issue that's done, deferred or not selected. If the selected issues can't all be held at their times, the meeting is refused.
+A fixed time doesn't help an issue to be selected, which is why this lunch has a high priority. If the selected issues can't all be held at their times, the meeting is refused.
+
+On an issue that's done, deferred or not selected, a fixed time has no effect on the report. But a run without `--fit` that exits with 0 warns on standard error of each open one that wasn't selected, in order of number:
+
+    agenda: #4 is fixed at 12:00 but wasn't selected
 
 The order by topic ignores fixed times. If it misses one, the report says that it isn't valid, and it may have less waiting than any agenda that is.
 
@@ -137,7 +141,7 @@ The proofs are about what the command works out, once the file has been read. Re
 - The rest of `--fit`'s choice: the order of the turns, that an issue which can be held is taken, which reason is given, and that a clash names no more issues than it should. Up to 10 issues, they're compared with a model that uses the exact table.
 - That `--fit` prints the same report as the file with the left-out issues deferred, and keeps an agenda that the meeting gets without it. That's tried on drawn backlogs at narrow widths, and the first on full days too.
 - That the quick search passes its check and is seldom cut short. It's compared with the exact table up to 9 issues, and tried on meetings of 25 to 64 issues that are known to have an agenda.
-- That both searches do as well with fixed times. Up to 10 issues, the least waiting and `--fit`'s choice are compared with the exact table, and a few full days are tried. That a fixed time has no effect on an issue that's done, deferred or not selected is tried on drawn backlogs.
+- That both searches do as well with fixed times. Up to 10 issues, the least waiting and `--fit`'s choice are compared with the exact table, and a few full days are tried. That a fixed time has no effect on the agenda if its issue is done, deferred or not selected is tried on drawn backlogs, and so are the warnings.
 - That a refusal names issues whenever some don't fit between two times.
 - The Go module and the call to it. The selection and the order by topic are compared with a model on drawn backlogs.
 - That a wrong selection is refused, as when it has a vote whose discussion is neither done nor selected. A run doesn't notice one that only leaves out an issue, or is in the wrong order.

@@ -30,30 +30,33 @@ table Trouble   | exit_code: u8 {
 }
 
 data Failure { trouble: Trouble, message: Text }
+data Output { text: Text, warnings: List<Text> = [] }
 
 fn run(options: Options) {
   group = backlog.parse(io.reader_or_stdin(options.file?.path()).read_all()) catch e {
     fail Failure { trouble: :bad_input, message: "{e}" }
   }
 
-  text = report_for(group, options) catch meeting.BadSelection(_) {
+  Output { text, warnings } = report_for(group, options) catch meeting.BadSelection(_) {
     fail Failure { trouble: :bad_selection, message: "the old module's selection is wrong" }
   }
 
   io.with_stdout(add => add(text)) catch e {
     fail Failure { trouble: :output_lost, message: "the output is incomplete: {e}" }
   }
+
+  for warning in warnings { io.print_error("agenda: {warning}") }
 }
 
-fn report_for(group: Backlog, options: Options) -> Text {
+fn report_for(group: Backlog, options: Options) -> Output {
   if options.fit {
-    return report.render_fitted(group, fit.make(group, options.width))
+    return Output { text: report.render_fitted(group, fit.make(group, options.width)) }
   }
 
   selected = meeting.select(group)
   width = options.width else search.default_width(selected)
   chosen = plan.make(selected, width) catch e { fail refusal(e, selected, width) }
-  report.render(chosen)
+  Output { text: report.render(chosen), warnings: report.warnings(group, selected) }
 }
 
 fn refusal(reason: plan.NoPlan, selected: meeting.Meeting, width: search.Width) -> Failure {

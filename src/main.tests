@@ -4,6 +4,7 @@ import server/scenarios { CommandResult, run_command, start_command }
 import ./clock
 import ./legacy { Legacy }
 import ./model
+import ./samples
 
 const styles: Str = embed "../examples/styles.json"
 const styles_agenda: Str = embed "../examples/styles.txt"
@@ -312,8 +313,14 @@ test "there's a warning even if nothing was selected, but only for an open issue
 test "an open issue with a fixed time is always held then, listed or warned of" with scenarios {
   with_tool(() => {
     var warned = 0
-    for seed in 0..200 {
-      group = model.announced_backlog(u64(seed), issue_count: 1 + seed % 12)
+    for seed in 0..600 {
+      var group = model.announced_backlog(u64(seed), issue_count: 1 + seed % 12)
+
+      // With the experts' own times, most of these meetings are refused.
+      if seed >= 200 {
+        group.experts = group.experts.map(it => samples.expert(it.name))
+      }
+
       plain = run_command("", input: json.encode(group))
       fitted = run_command("--fit", input: json.encode(group))
       var warnings = ""

@@ -8,6 +8,7 @@ import ./choice { LeftOut }
 import ./clock { Minute }
 import ./fit { Fitted }
 import ./limits { Overbooking }
+import ./meeting { Meeting }
 import ./plan { Plan }
 
 pub fn render(plan: Plan) -> Text {
@@ -81,6 +82,15 @@ fn totals(plan: Plan) -> Text {
   }
 
   text
+}
+
+// A line for each open issue that was announced for a time, and isn't at the meeting.
+pub fn warnings(backlog: Backlog, selected: Meeting) -> List<Text> {
+  held = Set.of(selected.issues.map(issue => issue.id))
+  backlog.issues
+    .filter(issue => issue.status == :open and not held.has(issue.id))
+    .sorted_by(issue => issue.id)
+    .filter_map(it => it.at.map(time => "#{it.id} is fixed at {time} but wasn't selected"))
 }
 
 pub fn render_fitted(backlog: Backlog, fitted: Fitted) -> Text {

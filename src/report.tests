@@ -1,5 +1,4 @@
 import ./backlog { Expert, Issue }
-import ./meeting { Meeting }
 import ./model
 import ./plan as plans
 import ./samples { expert, issue }

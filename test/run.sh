@@ -31,3 +31,9 @@ expect_text out usage
 # Output that can't be written ends with 3.
 expect_exit 3 sh -c '"$PROGRAM" "$1" > /dev/full' sh "$examples/styles.json"
 expect_text err 'the output is incomplete'
+
+# A warning goes to standard error, but only if the agenda was written.
+expect_exit 0 "$PROGRAM" "$examples/at/no_effect.json"
+expect_text err "wasn't selected"
+expect_exit 3 sh -c '"$PROGRAM" "$1" > /dev/full' sh "$examples/at/no_effect.json"
+[ "$(wc -l < err)" = 1 ]
