@@ -1,4 +1,5 @@
 // These call the real Go module.
+import ./backlog { Expert }
 import ./clock { Time }
 import ./legacy { Legacy }
 import ./model
@@ -84,4 +85,30 @@ test "an issue that was taken can't be lost by the old module" {
   Legacy.agenda.answer_next([1, 2])
   Legacy.agenda.answer_next([1])
   expect make(around_a_guest(30, [10]), none) fails BadSelection {}
+}
+
+// Eight talks, each at a fixed time or by a guest who's there for just that long, and then Ana's
+// issues. The last two have the lowest priority.
+fn around_eight_talks(are_fixed: Bool) -> Backlog {
+  talks = [(790, 20), (680, 20), (545, 15), (895, 30), (610, 15), (965, 30), (750, 20), (720, 15)]
+  var experts: List<Expert> = [expert("Ana")], issues = List<Issue>()
+  for (start, minutes) in talks {
+    id = issues.size + 1
+    experts.push(expert("Guest{id}", start, start + minutes))
+    issues.push(
+      if are_fixed { issue(id, minutes, "", at: start) } else { issue(id, minutes, "Guest{id}") }
+    )
+  }
+
+  for minutes in [20, 20, 15, 15, 20, 15, 20, 20, 15, 15, 20, 20, 15, 20, 15, 20, 15, 15, 20] {
+    issues.push(issue(issues.size + 1, minutes, "Ana"))
+  }
+
+  issues = issues.map(it => Issue { ..it, priority: if it.id <= 25 { 5 } else { 0 } })
+  Backlog { start: Time { minute: 540 }, end: Time { minute: 1020 }, experts, issues }
+}
+
+test "#25's slot doesn't go to #27, which is longer and has a lower priority" {
+  fitted = make(around_eight_talks(are_fixed: each(false, true)), 1000)
+  expect fitted.left_out.map(left => left.issue.id) == [26, 27]
 }
