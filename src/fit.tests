@@ -112,3 +112,24 @@ test "#25's slot doesn't go to #27, which is longer and has a lower priority" {
   fitted = make(around_eight_talks(are_fixed: each(false, true)), 1000)
   expect fitted.left_out.map(left => left.issue.id) == [26, 27]
 }
+
+test "at any width, no issue is left out that could have the slot of one taken after its turn" {
+  set_time_limit(120s)
+  var cut_short = 0, wronged = List<(Int, Int, Int)>()
+  for seed in 0..300 {
+    backlog = model.gapped_backlog(u64(seed))
+    for width in [1, 2, 5] {
+      fitted = make(backlog, width)
+      for left in fitted.left_out {
+        if model.has_room_for(backlog, fitted.plan.slots, left.issue) {
+          wronged.push((seed, width, left.issue.id))
+        }
+      }
+
+      if fitted.left_out.any(left => left.reason is :not_found) { cut_short += 1 }
+    }
+  }
+
+  expect wronged == []
+  expect cut_short > 50
+}

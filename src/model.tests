@@ -1,5 +1,6 @@
 // A slow and obvious answer, written from the spec's words. It shares no code with the search.
 import random
+import ./agenda { Slot }
 import ./backlog { Backlog, Expert, Issue, Status }
 import ./choice { LeftOut, Reason }
 import ./clock { Time }
@@ -223,6 +224,61 @@ pub fn announced_backlog(seed: u64, issue_count: Int) -> Backlog {
     ..drawn,
     issues: with_fixed_times(seed, drawn.issues, drawn.start.minute, drawn.end.minute),
   }
+}
+
+// A morning that a few talks cut into gaps, and more issues than the gaps can take. A talk has a
+// fixed time, or a guest with little or no time to spare. Some issues are votes, or need Bo.
+pub fn gapped_backlog(seed: u64) -> Backlog {
+  var rng = random.new(seed), issues = List<Issue>(), now = 0
+  var experts: List<Expert> = [expert("Ana"), expert("Bo", from: rng.below(60))]
+  for id in 1..=2 + rng.below(4) {
+    start = now + rng.below(25)
+    minutes = 2 + rng.below(5)
+    now = start + minutes
+    experts.push(expert("Guest{id}", start, now + rng.below(2) * rng.below(4)))
+    talk =
+      if rng.below(2) == 0 { issue(id, minutes, "", at: start) } else { issue(id, minutes, "Guest{id}") }
+    issues.push(Issue { ..talk, priority: 1 + rng.below(3) })
+  }
+
+  for id in issues.size + 1..=22 {
+    discussions = issues.filter(it => it.vote_on is none)
+    target = if rng.below(6) == 0 { rng.choice(discussions)?.id } else { none }
+    needed = if rng.below(5) == 0 { "Bo" } else { "Ana" }
+    issues.push(Issue { ..issue(id, 4 + rng.below(7), needed, target), priority: rng.below(3) })
+  }
+
+  Backlog { start: Time { minute: 0 }, end: Time { minute: now + rng.below(25) }, experts, issues }
+}
+
+// Whether an issue could be added to the agenda, with its discussion if that's missing, by dropping
+// those that were taken after its turn and moving no others. It tries every start.
+pub fn has_room_for(backlog: Backlog, slots: [Slot], left: Issue) -> Bool {
+  earlier = slots.map(slot => slot.issue).filter(it => (-it.priority, it.id) < (-left.priority, left.id))
+  kept = slots.filter(slot => earlier.any(it => it == slot.issue or it.vote_on == slot.issue.id))
+  missing = backlog.issues.filter(it => {
+    left.vote_on == it.id and it.status != :done and kept.all(slot => slot.issue != it)
+  })
+
+  missing.all(it => it.status == :open) and can_add(backlog, kept, missing + [left])
+}
+
+fn can_add(backlog: Backlog, slots: [Slot], issues: [Issue]) -> Bool {
+  next = issues.first() else return true
+  Backlog { start, end, experts, .. } = backlog
+  hours = Meeting { start: start.minute, end: end.minute, experts, issues: [] }
+  for now in hours.start..=hours.end - next.minutes {
+    added = Slot { issue: next, start: now, end: now + next.minutes }
+    is_clear = slots.all(slot => {
+      slot.end <= now or (added.end <= slot.start and next.vote_on != slot.issue.id)
+    })
+
+    if is_clear and can_start(hours, next, now) and can_add(backlog, slots + [added], issues[1..]) {
+      return true
+    }
+  }
+
+  false
 }
 
 pub fn can_hold(backlog: Backlog, issues: List<Issue>) -> Bool {
