@@ -12,7 +12,7 @@ None. The owner has settled the earlier ones, and the answers are among the rule
 6. If I join and leave when I'm told to, I miss none of my items, and the rest of my stay is the waiting that's reported.
 7. I'm only told that no agenda is possible, or that none has less waiting, if that's true.
 8. With `--fit`, every open issue is either on the agenda or in the list of those left out, once.
-9. An issue is never left out for the sake of one that was taken after its turn.
+9. An issue is never left out for the sake of one that was taken after its turn. At no width is one left out if the printed agenda has room for it, without moving any that was taken before it.
 10. If I'm told that an issue can't be held, alone or with certain others, no valid agenda holds them.
 11. With `--fit` the command never exits with 1 or 4, and a meeting that gets an agenda without it gets the same one.
 12. An issue with a fixed time is never on the agenda at any other time. If it's open and isn't on the agenda that's printed, I'm told.

@@ -4,6 +4,7 @@ import ./agenda { Slot }
 import ./backlog { Backlog, Id, Issue }
 import ./feasibility { Answer }
 import ./meeting { Meeting }
+import ./pauses
 import ./search { Width }
 
 pub type Reason =
@@ -18,7 +19,12 @@ pub data Choice {
   taken: List<Issue>,       // in the order in which they were taken
   slots: List<Slot>,        // a valid agenda that holds them all
   left_out: List<LeftOut>,  // in the order of their turns
+  doubts: List<Doubt>,      // in the same order
 }
+
+// A turn at which no agenda was found: how many issues had been taken, and what it would have
+// added.
+data Doubt { taken_count: Size, added: List<Issue> }
 
 // No valid agenda holds these issues, whatever others it has.
 pub spec fn cannot_be_held(backlog: Backlog, issues: [Issue]) -> Bool {
@@ -56,7 +62,7 @@ pub fn choose(backlog: Backlog, width: Width?, known: List<Slot>) -> Choice {
   }
 
   by_id = Map.of(backlog.issues, issue => (issue.id, issue))
-  var choice = Choice { taken: [], slots: known, left_out: [] }
+  var choice = Choice { taken: [], slots: known, left_out: [], doubts: [] }
   turns = in_turn(backlog)
   for done, issue in turns {
     invariant every left in choice.left_out { is_real_clash(backlog, left) }
@@ -130,12 +136,36 @@ fn Choice.give_turn(
     @slots = match try_holding(backlog, @taken + added, width) {
       :possible(slots) => slots
       :impossible => return :clash(fewest_in_clash(backlog, issue, @taken + brought, width))
-      :cut_short => return :not_found
+      :cut_short => in_pauses(backlog, @slots, @taken, added) else {
+        @doubts.push(Doubt { taken_count: @taken.size, added })
+        return :not_found
+      }
     }
   }
 
   @taken += added
   none
+}
+
+// `slots` is any valid agenda of the issues that were taken. It may show that one which was left
+// out can be held after all, in a pause or in place of later ones. Returns an agenda for the first
+// such issue and those that were taken before it.
+pub fn Choice.find_missed(self, backlog: Backlog, slots: [Slot]) -> List<Slot>? {
+  for doubt in @doubts {
+    if doubt.added.all(issue => @has_taken(issue)) { continue }
+    if in_pauses(backlog, slots, @taken[..doubt.taken_count], doubt.added) is some(found) {
+      return found
+    }
+  }
+
+  none
+}
+
+// Leaves the kept issues where they are in `slots`, and drops any others to make room.
+fn in_pauses(backlog: Backlog, slots: [Slot], kept: [Issue], added: [Issue]) -> List<Slot>? {
+  Backlog { start, end, experts, .. } = backlog
+  trial = Meeting { start: start.minute, end: end.minute, experts, issues: kept + added }
+  pauses.fill(trial, slots.filter(slot => kept.has(slot.issue)))
 }
 
 fn try_holding(backlog: Backlog, issues: List<Issue>, width: Width?) -> Answer {

@@ -67,32 +67,33 @@ test "a vote needs a deferred discussion first, but not one that's done" {
   expect chosen([], [Issue { ..issue(1, 5, ""), status: :done }, vote]) == ["#2"]
 }
 
-// Ana's slot leaves two gaps of 12 minutes, and a first try starts a third issue just before it.
+// Ana's slot leaves gaps of 12 and 13 minutes. A first try puts #2 in the first of them, and that
+// leaves no pause for #6.
 fn with_gaps() -> Backlog {
-  issues = [issue(1, 5, "Ana"), issue(2, 6, ""), issue(3, 5, ""), issue(4, 4, ""), issue(5, 8, "")]
+  issues = [issue(1, 5, "Ana"), issue(2, 8, ""), issue(3, 7, ""), issue(4, 5, ""), issue(5, 3, "")]
   Backlog {
-    ..an_hour([expert("Ana", 12, 17)], issues + [issue(6, 1, "")]),
-    end: Time { minute: 29 },
+    ..an_hour([expert("Ana", 12, 17)], issues + [issue(6, 2, ""), issue(7, 1, "")]),
+    end: Time { minute: 30 },
   }
 }
 
 test "an issue whose search is cut short is left out as not found, unless an agenda is known" {
-  expect summary(choose(with_gaps(), 1, known: []))
-    == ["#1 #2 #3 #6", "#4 not found", "#5 not found"]
+  expect summary(choose(with_gaps(), 1, known: [])) == ["#1 #2 #3 #4 #5 #7", "#6 not found"]
   whole = choose(with_gaps(), none, known: [])
-  expect summary(whole) == ["#1 #2 #3 #4 #5 #6"]
+  expect summary(whole) == ["#1 #2 #3 #4 #5 #6", "#7 no time"]
   expect choose(with_gaps(), 1, known: whole.slots) == whole
 }
 
 test "a discussion whose own search was cut short isn't listed if a vote then brings it along" {
-  day = with_gaps()
+  issues = [issue(1, 5, "Ana"), issue(2, 2, ""), issue(3, 2, ""), issue(4, 2, ""), issue(5, 3, "")]
+  experts = [expert("Ana", 8, 13), expert("Bo", until: 4)]
   backlog = Backlog {
-    ..day,
-    experts: day.experts + [expert("Bo", until: 6)],
-    issues: day.issues[..4] + [issue(5, 2, "Bo", vote_on: 4)],
+    ..an_hour(experts, issues + [issue(6, 1, "Bo", vote_on: 5)]),
+    end: Time { minute: 15 },
   }
 
-  expect summary(choose(backlog, 1, known: [])) == ["#1 #2 #3 #4 #5"]
+  choice = choose(backlog, 1, known: [])
+  expect choice.doubts.size == 1 and summary(choice) == ["#1 #2 #3 #4 #5 #6"]
 }
 
 test "the issues and the reasons are the model's" {

@@ -31,14 +31,21 @@ pub fn make(backlog: Backlog, width: Width?) -> Fitted {
     every slot in result.plan.slots { backlog.issues.has(slot.issue) }
   }
 
-  known = usual_agenda(meeting.select(backlog), width)
-  Choice { taken, slots, left_out } = choices.choose(backlog, width, known)
+  // If a search was cut short, the agenda to be printed may turn out to have room for its issue,
+  // and the turns are given again with that known. This ends, since the first turn that goes
+  // otherwise takes an issue that was left out.
+  var known = usual_agenda(meeting.select(backlog), width)
+  loop {
+    choice = choices.choose(backlog, width, known)
+    Choice { taken, slots, left_out, .. } = choice
 
-  selected = meeting.select(deferring(backlog, left_out))
-  if not taken.all(issue => selected.issues.has(issue)) { fail BadSelection {} }
-  own_slots = slots.filter(slot => taken.has(slot.issue))
-  chosen = plan.make_or_keep(selected, width else search.default_width(selected), own_slots)
-  Fitted { plan: chosen, left_out }
+    selected = meeting.select(deferring(backlog, left_out))
+    if not taken.all(issue => selected.issues.has(issue)) { fail BadSelection {} }
+    own_slots = slots.filter(slot => taken.has(slot.issue))
+    chosen = plan.make_or_keep(selected, width else search.default_width(selected), own_slots)
+    prove every issue in selected.issues { backlog.issues.has(issue) }
+    known = choice.find_missed(backlog, chosen.slots) else return Fitted { plan: chosen, left_out }
+  }
 }
 
 // A meeting that gets an agenda without `--fit` has to keep all of its issues. Either search can be

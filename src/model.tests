@@ -236,8 +236,12 @@ pub fn gapped_backlog(seed: u64) -> Backlog {
     minutes = 2 + rng.below(5)
     now = start + minutes
     experts.push(expert("Guest{id}", start, now + rng.below(2) * rng.below(4)))
-    talk =
-      if rng.below(2) == 0 { issue(id, minutes, "", at: start) } else { issue(id, minutes, "Guest{id}") }
+    talk = if rng.below(2) == 0 {
+      issue(id, minutes, "", at: start)
+    } else {
+      issue(id, minutes, "Guest{id}")
+    }
+
     issues.push(Issue { ..talk, priority: 1 + rng.below(3) })
   }
 
@@ -254,7 +258,8 @@ pub fn gapped_backlog(seed: u64) -> Backlog {
 // Whether an issue could be added to the agenda, with its discussion if that's missing, by dropping
 // those that were taken after its turn and moving no others. It tries every start.
 pub fn has_room_for(backlog: Backlog, slots: [Slot], left: Issue) -> Bool {
-  earlier = slots.map(slot => slot.issue).filter(it => (-it.priority, it.id) < (-left.priority, left.id))
+  earlier =
+    slots.map(slot => slot.issue).filter(it => (-it.priority, it.id) < (-left.priority, left.id))
   kept = slots.filter(slot => earlier.any(it => it == slot.issue or it.vote_on == slot.issue.id))
   missing = backlog.issues.filter(it => {
     left.vote_on == it.id and it.status != :done and kept.all(slot => slot.issue != it)
