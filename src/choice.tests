@@ -1,3 +1,4 @@
+import random
 import ./backlog { Expert }
 import ./clock { Time }
 import ./model
@@ -142,4 +143,25 @@ test "at any width, no issue is left out for the sake of one whose turn is later
 fn early_left_out(backlog: Backlog, width: Width) -> List<Id> {
   left_out = choose(backlog, width, known: []).left_out.map(left => left.issue)
   left_out.filter(it => it.priority > 0).map(it => it.id)
+}
+
+// A search that's cut short has used its whole width, which is what makes a run slow. This width is
+// a small part of the default for these days.
+test "on a working day with guests and fixed times, no search for an agenda is cut short" {
+  set_time_limit(120s)
+  kinds: List<List<Int>> = [[20, 30], [10, 20, 30], [15, 20], [15, 25, 40], [10, 15, 20, 30, 45]]
+  var clashes = 0
+  for seed in 0..30 {
+    var backlog = model.day_of_talks(u64(seed)), rng = random.new(u64(seed))
+    lengths = kinds[seed % kinds.size]
+    for id in backlog.issues.size + 1..=40 {
+      backlog.issues.push(issue(id, lengths[rng.below(lengths.size)], "Ana"))
+    }
+
+    choice = choose(backlog, 1000, known: [])
+    expect (seed, choice.doubts.size) == (seed, 0)
+    clashes += choice.left_out.count(left => left.reason is :clash(_))
+  }
+
+  expect clashes > 100
 }

@@ -255,6 +255,24 @@ pub fn gapped_backlog(seed: u64) -> Backlog {
   Backlog { start: Time { minute: 0 }, end: Time { minute: now + rng.below(25) }, experts, issues }
 }
 
+// Eight hours with two to eight talks, each at a fixed time or by a guest who's there for just that
+// long. Guest1's times are #1's, and so on, in order of time.
+pub fn day_of_talks(seed: u64) -> Backlog {
+  var rng = random.new(seed), issues = List<Issue>(), experts: List<Expert> = [expert("Ana")]
+  var hours = List.filled_by(8, hour => 9 + hour)
+  rng.shuffle(edit hours)
+  for hour in hours[..2 + rng.below(7)].sorted() {
+    id = issues.size + 1
+    start = hour * 60 + 5 * rng.below(7)
+    minutes = 10 + 5 * rng.below(5)
+    experts.push(expert("Guest{id}", start, start + minutes))
+    at = if rng.below(2) == 0 { start } else { none }
+    issues.push(Issue { ..issue(id, minutes, if at is none { "Guest{id}" } else { "" }, at: at), priority: 9 })
+  }
+
+  Backlog { start: Time { minute: 540 }, end: Time { minute: 1020 }, experts, issues }
+}
+
 // Whether an issue could be added to the agenda, with its discussion if that's missing, by dropping
 // those that were taken after its turn and moving no others. It tries every start.
 pub fn has_room_for(backlog: Backlog, slots: [Slot], left: Issue) -> Bool {
