@@ -86,15 +86,15 @@ test "an issue whose search is cut short is left out as not found, unless an age
 }
 
 test "a discussion whose own search was cut short isn't listed if a vote then brings it along" {
-  issues = [issue(1, 5, "Ana"), issue(2, 2, ""), issue(3, 2, ""), issue(4, 2, ""), issue(5, 3, "")]
-  experts = [expert("Ana", 8, 13), expert("Bo", until: 4)]
+  issues = [issue(1, 5, "Ana"), issue(2, 1, ""), issue(3, 4, ""), issue(4, 4, ""), issue(5, 6, "")]
+  experts = [expert("Ana", 9, 14), expert("Bo", until: 5)]
   backlog = Backlog {
-    ..an_hour(experts, issues + [issue(6, 1, "Bo", vote_on: 5)]),
-    end: Time { minute: 15 },
+    ..an_hour(experts, issues + [issue(6, 4, ""), issue(7, 1, "Bo", vote_on: 6)]),
+    end: Time { minute: 25 },
   }
 
   choice = choose(backlog, 1, known: [])
-  expect choice.doubts.size == 1 and summary(choice) == ["#1 #2 #3 #4 #5 #6"]
+  expect choice.doubts.size == 1 and summary(choice) == ["#1 #2 #3 #4 #5 #6 #7"]
 }
 
 test "the issues and the reasons are the model's" {

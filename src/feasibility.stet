@@ -1,28 +1,57 @@
 // Whether a meeting has any valid agenda, however much waiting it has. `--fit` asks this thousands
 // of times, which the search for the least waiting is far too slow for.
 //
-// It tries the agenda that always takes the most urgent issue next. If that runs late, some less
-// urgent issue was in the way, and the search goes on once with that issue earlier and once with it
-// later. This is Carlier's method for scheduling one machine.
+// It has two ways to find out. Splitting windows is quick if the trouble is in a few issues, and
+// packing is quick if it's in many that are alike.
 import random
 import ./agenda { Slot }
 import ./backlog { Issue }
 import ./meeting { Meeting }
+import ./packing { Outcome }
 import ./problem { Problem }
 import ./search { Width }
-import ./windows as narrowing { Window }
+import ./windows as narrowing { Turn, Window }
 
 pub type Answer = possible(List<Slot>) | impossible | cut_short
 
-// Makes at most `width` tries.
 pub fn check(meeting: Meeting, width: Width) -> Answer {
   claim if result is :possible(slots) { agenda.is_valid(meeting, slots) }
   claim if result is :impossible { agenda.is_impossible(meeting) }
 
-  var untried: List<List<Window>> = [windows_of(Problem(meeting))]
-  spec widest = untried[0]
+  match settle(windows_of(Problem(meeting)), width) {
+    :found(turns) => :possible(timed(meeting, turns))
+    :impossible => :impossible
+    :cut_short => :cut_short
+  }
+}
+
+// One try settles most meetings. After that the two ways take turns with more and more width, so
+// that little time is spent on the one that doesn't suit.
+fn settle(windows: [Window], width: Width) -> Outcome {
+  claim if result is :impossible { narrowing.allow_nothing(windows) }
+
+  first = search_by_splitting(windows, tries: 1)
+  if first is not :cut_short { return first }
+  for pass_width in [width / 256, width / 16, width] {
+    if pass_width == 0 { continue }
+    packed = packing.search(windows, pass_width)
+    if packed is not :cut_short { return packed }
+    outcome = search_by_splitting(windows, tries: pass_width)
+    if outcome is not :cut_short { return outcome }
+  }
+
+  :cut_short
+}
+
+// Tries the agenda that always takes the most urgent issue next. If that runs late, some less
+// urgent issue was in the way, and the search goes on once with that issue earlier and once with it
+// later. This is Carlier's method for scheduling one machine.
+fn search_by_splitting(widest: [Window], tries: Int) -> Outcome {
+  claim if result is :impossible { narrowing.allow_nothing(widest) }
+
+  var untried: List<List<Window>> = [copy widest]
   var rng = random.new(0)  // The seed is fixed, so that a meeting always gets the same answer.
-  for _ in 0..width {
+  for _ in 0..tries {
     invariant cover(untried, widest)
 
     var windows = untried.pop() else break
@@ -33,8 +62,7 @@ pub fn check(meeting: Meeting, width: Width) -> Answer {
     }
 
     turns = most_urgent_first(windows)
-    late = turns.find_where(turn => turn.end > windows[turn.at].until)
-      else return :possible(timed(meeting, turns))
+    late = turns.find_where(turn => turn.end > windows[turn.at].until) else return :found(turns)
 
     untried.append(split(windows, obstacle(windows, turns[..late + 1])))
   }
@@ -85,14 +113,9 @@ spec fn start_of(issue: Issue, slots: [Slot]) -> Int {
   slots[at].start
 }
 
-// A window's position, and when its issue ends.
-data Turn { at: Size, end: Int }
-
 // In narrowed windows a discussion is ready sooner than its vote and is more urgent, so it's first.
 fn most_urgent_first(windows: [Window]) -> List<Turn> {
-  var left = List.filled_by(windows.size, at => Size(at))
-  left.sort_by(at => (windows[at].until, -windows[at].minutes))  // Short ones fill gaps later.
-  var turns = List<Turn>(), now = 0
+  var left = narrowing.by_urgency(windows), turns = List<Turn>(), now = 0
   while left.min_by(at => windows[at].from) is some(first_ready) {
     now = max(now, windows[first_ready].from)
     next = left.find_where(at => windows[at].from <= now) else panic("one is ready by now")

@@ -15,8 +15,10 @@ test "issues have to fit in the gaps, and not just in the total time" {
 }
 
 test "a search that's cut short doesn't say either way" {
-  expect check(with_gaps([5, 5, 6, 7, 7]), 1) is :cut_short
-  expect check(with_gaps([5, 5, 5, 5, 5, 5]), 1) is :cut_short
+  expect check(with_gaps([2, 4, 5, 5, 6, 8]), 1000) is :possible(_)
+  expect check(with_gaps([2, 4, 5, 5, 6, 8]), 1) is :cut_short
+  expect check(with_gaps([2, 3, 3, 7, 7, 8]), 1000) is :impossible
+  expect check(with_gaps([2, 3, 3, 7, 7, 8]), 1) is :cut_short
 }
 
 test "a meeting with no issues can be held" {
@@ -46,4 +48,32 @@ test "an agenda is found for large meetings that are known to have one" {
     meeting = Meeting { ..day, issues: day.issues.reversed() }
     expect check(meeting, search.default_width(meeting)) is :possible(_)
   }
+}
+
+// A meeting's answer usually comes from whichever way is quicker, which could hide the other's
+// slips.
+test "splitting and packing each give the model's answer" {
+  set_time_limit(120s)
+  var impossible = 0
+  for seed in 0..600 {
+    day = model.gapped_backlog(u64(seed))
+    length = day.end.minute - day.start.minute
+    var issues = List<Issue>()
+    for next in day.issues {
+      if issues.size < 9 and (issues + [next]).sum(it => it.minutes) <= length { issues.push(next) }
+    }
+
+    meeting = Meeting { start: day.start.minute, end: day.end.minute, experts: day.experts, issues }
+    windows = windows_of(Problem(meeting))
+    is_possible = model.can_hold(day, issues)
+    if not is_possible { impossible += 1 }
+    for outcome in [search_by_splitting(windows, 100_000), packing.search(windows, 100_000)] {
+      match outcome {
+        :found(turns) => expect agenda.find_fault(meeting, timed(meeting, turns)) is none
+        :impossible | :cut_short => expect outcome is :impossible and not is_possible
+      }
+    }
+  }
+
+  expect 100 < impossible < 500
 }

@@ -181,13 +181,28 @@ test "--fit only adds its list to a meeting that already gets an agenda" with sc
 test "--fit says when a search was cut short, and still prints an agenda" with scenarios {
   with_tool(() => {
     expect run_command("--fit --width 1", input: tight).stdout.contains("09:10-09:20  #3")
-    narrow = run_command("--fit --width 1", input: gaps)
+    narrow = run_command("--fit --width 1", input: uneven)
     expect narrow.exit_code == 0
-    expect narrow.stdout.ends_with("#4        D      no agenda was found: try a larger --width\n")
+    expect narrow.stdout.ends_with("#6        F      no agenda was found: try a larger --width\n")
+    expect run_command("--fit", input: uneven).stdout
+      .ends_with("#6        F      can't be held with #1 #2 #3 #4 #5: Ana from 09:12 until 09:22\n")
     expect run_command("--fit", input: gaps).stdout
       .ends_with("#4        D      can't be held with #1 #2 #3: Ana from 09:10 until 09:20\n")
   })
 }
+
+// The other issues would have to make 12 minutes on each side of #1, and no choice of them does.
+const uneven = """
+  \{"start": "09:00", "end": "09:34",
+   "experts": [\{"name": "Ana", "from": "09:12", "until": "09:22"}],
+   "issues": [
+    \{"id": 1, "title": "A", "topic": "T", "minutes": 10, "experts": ["Ana"]},
+    \{"id": 2, "title": "B", "topic": "T", "minutes": 2, "experts": []},
+    \{"id": 3, "title": "C", "topic": "T", "minutes": 3, "experts": []},
+    \{"id": 4, "title": "D", "topic": "T", "minutes": 3, "experts": []},
+    \{"id": 5, "title": "E", "topic": "T", "minutes": 8, "experts": []},
+    \{"id": 6, "title": "F", "topic": "T", "minutes": 8, "experts": []}]}
+  """
 
 // Only one of the other issues fits on each side of #1.
 const gaps = """

@@ -267,7 +267,10 @@ pub fn day_of_talks(seed: u64) -> Backlog {
     minutes = 10 + 5 * rng.below(5)
     experts.push(expert("Guest{id}", start, start + minutes))
     at = if rng.below(2) == 0 { start } else { none }
-    issues.push(Issue { ..issue(id, minutes, if at is none { "Guest{id}" } else { "" }, at: at), priority: 9 })
+    issues.push(Issue {
+      ..issue(id, minutes, if at is none { "Guest{id}" } else { "" }, at: at),
+      priority: 9,
+    })
   }
 
   Backlog { start: Time { minute: 540 }, end: Time { minute: 1020 }, experts, issues }

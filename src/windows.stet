@@ -40,6 +40,16 @@ pub spec fn allow_nothing(windows: [Window]) -> Bool {
   every starts: List<Int> { not allow(windows, starts) }
 }
 
+// A window's position, and when its issue ends.
+pub data Turn { at: Size, end: Int }
+
+// The windows' positions, by when they close. Short issues are last, as they can fill gaps later.
+pub fn by_urgency(windows: [Window]) -> List<Size> {
+  List
+    .filled_by(windows.size, at => Size(at))
+    .sorted_by(at => (windows[at].until, -windows[at].minutes))
+}
+
 fn Window.is_within(self, span: Span) -> Bool { span.from <= @from and @until <= span.until }
 
 data Span { from: Int, until: Int }
