@@ -149,9 +149,17 @@ fn early_left_out(backlog: Backlog, width: Width) -> List<Id> {
 // a small part of the default for these days.
 test "on a working day with guests and fixed times, no search for an agenda is cut short" {
   set_time_limit(120s)
-  kinds: List<List<Int>> = [[20, 30], [10, 20, 30], [15, 20], [15, 25, 40], [10, 15, 20, 30, 45]]
+  kinds: List<List<Int>> = [
+    [20, 30],
+    [10, 20, 30],
+    [15, 20],
+    [15, 25, 40],
+    [10, 15, 20, 30, 45],
+    [6, 8, 10, 12, 14, 16, 18, 20, 22, 24],
+  ]
+
   var clashes = 0
-  for seed in 0..30 {
+  for seed in 0..60 {
     var backlog = model.day_of_talks(u64(seed)), rng = random.new(u64(seed))
     lengths = kinds[seed % kinds.size]
     for id in backlog.issues.size + 1..=40 {

@@ -17,8 +17,8 @@ test "issues have to fit in the gaps, and not just in the total time" {
 test "a search that's cut short doesn't say either way" {
   expect check(with_gaps([2, 4, 5, 5, 6, 8]), 1000) is :possible(_)
   expect check(with_gaps([2, 4, 5, 5, 6, 8]), 1) is :cut_short
-  expect check(with_gaps([2, 3, 3, 7, 7, 8]), 1000) is :impossible
-  expect check(with_gaps([2, 3, 3, 7, 7, 8]), 1) is :cut_short
+  expect check(with_gaps([1, 3, 6, 6, 7, 7]), 1000) is :impossible
+  expect check(with_gaps([1, 3, 6, 6, 7, 7]), 1) is :cut_short
 }
 
 test "a meeting with no issues can be held" {

@@ -67,7 +67,7 @@ fn around_a_guest(end: Int, lengths: [Int]) -> Backlog {
 }
 
 test "a meeting that gets an agenda keeps it, even if the quick search is cut short" {
-  backlog = around_a_guest(35, [5, 5, 8, 7])
+  backlog = around_a_guest(28, [1, 3, 3, 8, 3])
   expect feasibility.check(meeting.select(backlog), 1) is :cut_short
   fitted = make(backlog, 1)
   expect fitted.left_out.is_empty() and fitted.plan == usual_plan(backlog, 1)

@@ -185,22 +185,22 @@ test "--fit says when a search was cut short, and still prints an agenda" with s
     expect narrow.exit_code == 0
     expect narrow.stdout.ends_with("#6        F      no agenda was found: try a larger --width\n")
     expect run_command("--fit", input: uneven).stdout
-      .ends_with("#6        F      can't be held with #1 #2 #3 #4 #5: Ana from 09:12 until 09:22\n")
+      .ends_with("#6        F      can't be held with #1 #3 #4 #5: Ana from 09:10 until 09:20\n")
     expect run_command("--fit", input: gaps).stdout
       .ends_with("#4        D      can't be held with #1 #2 #3: Ana from 09:10 until 09:20\n")
   })
 }
 
-// The other issues would have to make 12 minutes on each side of #1, and no choice of them does.
+// The other issues would have to make 10 minutes on each side of #1, and no choice of them does.
 const uneven = """
-  \{"start": "09:00", "end": "09:34",
-   "experts": [\{"name": "Ana", "from": "09:12", "until": "09:22"}],
+  \{"start": "09:00", "end": "09:30",
+   "experts": [\{"name": "Ana", "from": "09:10", "until": "09:20"}],
    "issues": [
     \{"id": 1, "title": "A", "topic": "T", "minutes": 10, "experts": ["Ana"]},
-    \{"id": 2, "title": "B", "topic": "T", "minutes": 2, "experts": []},
+    \{"id": 2, "title": "B", "topic": "T", "minutes": 1, "experts": []},
     \{"id": 3, "title": "C", "topic": "T", "minutes": 3, "experts": []},
-    \{"id": 4, "title": "D", "topic": "T", "minutes": 3, "experts": []},
-    \{"id": 5, "title": "E", "topic": "T", "minutes": 8, "experts": []},
+    \{"id": 4, "title": "D", "topic": "T", "minutes": 4, "experts": []},
+    \{"id": 5, "title": "E", "topic": "T", "minutes": 4, "experts": []},
     \{"id": 6, "title": "F", "topic": "T", "minutes": 8, "experts": []}]}
   """
 

@@ -1,6 +1,7 @@
 // Looks for an agenda by going through the day, and trying each issue that could come next. It's
 // quick where many issues are alike, as when a few lengths have to fill the gaps between guests. Of
 // two that are as long it only tries the more urgent, and it remembers where it got stuck.
+import ./ceiling { Ceiling }
 import ./windows as narrowing { Turn, Window }
 
 part proofs/packing
@@ -16,7 +17,11 @@ pub fn search(widest: [Window], width: Int) -> Outcome {
   start = windows.map(window => window.from).min() else return :found([])
   all = narrowing.by_urgency(windows)
   var progress = Progress { steps_left: i128(width) * windows.size, stuck_from: Map() }
-  outcome = finish(windows, all, start, edit progress)
+
+  // Most lengths are multiples of five minutes, and a few that aren't would spoil the first
+  // ceiling.
+  ceilings = [Ceiling(windows, grain: 1), Ceiling(windows, grain: 5)]
+  outcome = finish(windows, ceilings, all, start, edit progress)
   prove every starts: List<Int> {
     if narrowing.allow(windows, starts) { can_finish(windows, all, start, starts) }
   }
@@ -30,13 +35,29 @@ data Progress {
 }
 
 // Tries to hold the issues that are left, from `now` on. They're listed most urgent first.
-fn finish(windows: [Window], left: List<Size>, now: Int, edit progress: Progress) -> Outcome {
+fn finish(
+  windows: [Window],
+  ceilings: [Ceiling],
+  left: List<Size>,
+  now: Int,
+  edit progress: Progress,
+) -> Outcome {
+  proved require every it in ceilings { it.bounds(windows) }
+  proved require left.all_distinct(at => at)
   proved require progress.is_true_of(windows)
   claim progress.is_true_of(windows)
   claim if result is :impossible { is_stuck(windows, left, now) }
 
   if left.is_empty() { return :found([]) }
   if left.any(at => now + windows[at].minutes > windows[at].until) { return :impossible }
+  if ceilings.first_where(it => not it.has_room(left, now)) is some(low) {
+    prove every starts: List<Int> { not can_finish(windows, left, now, starts) } by {
+      stays_under_ceiling(windows, low, left, now, starts)
+    }
+
+    return :impossible
+  }
+
   if progress.stuck_from.get(left) is some(time) and time <= now { return :impossible }
   if progress.steps_left == 0 { return :cut_short }
   progress.steps_left -= 1
@@ -56,7 +77,7 @@ fn finish(windows: [Window], left: List<Size>, now: Int, edit progress: Progress
     }
 
     end = max(now, windows[at].from) + windows[at].minutes
-    match finish(windows, left.filter(it => it != at), end, edit progress) {
+    match finish(windows, ceilings, left.filter(it => it != at), end, edit progress) {
       :found(turns) => return :found([Turn { at, end }] + turns)
       :impossible => tried.push(at)
       :cut_short => return :cut_short

@@ -92,3 +92,28 @@ proof fn twin_leads_nowhere(windows: [Window], left: [Size], now: Int, first: Si
     }
   }
 }
+
+proof fn stays_under_ceiling(
+  windows: [Window],
+  limit: Ceiling,
+  left: [Size],
+  now: Int,
+  starts: [Int],
+) {
+  require limit.bounds(windows), left.all_distinct(at => at), 0 <= now < limit.most.size
+  claim if can_finish(windows, left, now, starts) {
+    left.sum(at => limit.worths[at]) <= limit.most[now]
+  }
+
+  decreases left.size
+
+  if left.size > 0 and can_finish(windows, left, now, starts) {
+    first = first_to_start(left, starts)
+    if left.find(first) is some(place) {
+      rest = left.without(place)
+      end = starts[first] + windows[first].minutes
+      prove can_finish(windows, rest, end, starts)
+      stays_under_ceiling(windows, limit, rest, end, starts)
+    }
+  }
+}
