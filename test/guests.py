@@ -37,3 +37,13 @@ check_holds_first(working_day(talks, [30 if number % 2 else 20 for number in ran
 guests = [{"name": f"G{hour}", "from": f"{hour:02}:45", "until": f"{hour + 1}:00"} for hour in range(9, 16)]
 talks = [dict(minutes=15, experts=[guest["name"]]) for guest in guests]
 check_holds_first(working_day(talks, [10 + number % 3 * 10 for number in range(8, 81)], guests), 24)
+
+# Only 19 issues fit before lunch, and 22 after it.
+day = working_day([], [10] * 42)
+day["issues"].append(dict(id=43, title="Lunch", topic="A", minutes=60, experts=[], at="12:15", priority=9))
+for options in [], ["--width", "100000"], ["--width", "1"]:
+    refused = run(day, *options)
+    assert (refused.returncode, refused.stdout) == (1, "") and "--fit" in refused.stderr, refused
+
+others = " ".join(f"#{number}" for number in [*range(1, 42), 43])
+assert run(day, "--fit").stdout.endswith(f"Why\n#42       T      can't be held with {others}: #43 at 12:15\n")
