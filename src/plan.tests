@@ -1,4 +1,4 @@
-import ./backlog { Issue }
+import ./backlog { Backlog, Issue }
 import ./model
 import ./samples { expert, issue }
 
@@ -88,4 +88,34 @@ test "with fixed times, a plan has the model's least waiting, and is refused onl
   }
 
   expect impossible > 100 and with_waiting > 100
+}
+
+// The issues are multiples of one length, and come to one more of it than the gaps can take. So the
+// meeting is impossible, even if there are enough minutes in all.
+test "a day whose gaps plainly can't take its issues is called impossible, at any width" {
+  var refused = 0
+  for seed in 0..100 {
+    Backlog { start, end, experts, issues: talks } = model.day_of_talks(u64(seed))
+    unit = [10, 15, 20][seed % 3]
+    var room = 0, now = Int(start.minute)
+    for guest in experts[1..] {
+      room += (guest.from.minute - now) / unit
+      now = guest.until.minute
+    }
+
+    room += (end.minute - now) / unit
+    var issues = copy talks, left = room + 1
+    while left > 0 {
+      units = min(1 + issues.size % (1 + seed % 4), left)
+      issues.push(issue(issues.size + 1, units * unit, "Ana"))
+      left -= units
+    }
+
+    if start.minute + issues.sum(it => it.minutes) > end.minute { continue }
+    meeting = Meeting { start: start.minute, end: end.minute, experts, issues }
+    for width in [1, 100] { expect make(meeting, width) fails :impossible }
+    refused += 1
+  }
+
+  expect refused > 50
 }
