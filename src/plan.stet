@@ -2,6 +2,7 @@
 // here, and the claims say that no Plan can skip the check.
 import ./agenda { Slot }
 import ./attendance
+import ./feasibility
 import ./limits { Overbooking }
 import ./meeting { Meeting }
 import ./problem { Problem }
@@ -39,6 +40,11 @@ pub fn make(meeting: Meeting, width: Width) -> Plan {
     }
 
     fail NoPlan.overbooked(overbooking)
+  }
+
+  // In a large meeting, the search for less waiting is cut short before it can show this.
+  if not is_old_valid and feasibility.check(meeting, width) is :impossible {
+    fail NoPlan.impossible
   }
 
   search.Outcome { best: found, is_complete } = search.least_waiting(meeting, width)
