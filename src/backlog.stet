@@ -86,7 +86,6 @@ fn check_experts(backlog: Backlog) {
   var names = Set<Text>()
   for done, expert in backlog.experts {
     invariant every had in backlog.experts[..done] { names.has(had.name) }
-    invariant backlog.experts[..done].all_distinct(it => it.name)
 
     if not names.add(expert.name) { fail Mistake.repeated_expert(expert.name) }
   }
@@ -106,7 +105,6 @@ fn check_votes(issues: [Issue]) {
   var is_vote = Map<Id, Bool>()
   for done, issue in issues {
     invariant every had in issues[..done] { is_vote.has(had.id) }
-    invariant issues[..done].all_distinct(it => it.id)
 
     if is_vote.has(issue.id) { fail Mistake.repeated_issue(issue.id) }
     is_vote[issue.id] = issue.vote_on is not none

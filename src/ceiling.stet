@@ -30,6 +30,7 @@ pub fn Ceiling.new(windows: [Window], grain: Length) -> Ceiling {
   end = Size(windows.map(window => window.until).max() else 0)
   var most = List.filled(end + 1, 0)
   for now in reverse 0..end {
+    // The ceiling is right for the minutes that have been filled in.
     invariant most.size == end + 1 and Ceiling { worths, most }.bounds_from(now, windows)
 
     var best = most[now + 1]

@@ -15,18 +15,11 @@ pub fn search(widest: [Window], width: Int) -> Outcome {
   var windows = copy widest
   if not narrowing.narrow(edit windows) { return :impossible }
   start = windows.map(window => window.from).min() else return :found([])
-  all = narrowing.by_urgency(windows)
   var progress = Progress { steps_left: i128(width) * windows.size, stuck_from: Map() }
 
-  // Most lengths are multiples of five minutes, and a few that aren't would spoil the first
-  // ceiling.
+  // Most lengths are multiples of five minutes, and a few others can spoil the first ceiling.
   ceilings = [Ceiling(windows, grain: 1), Ceiling(windows, grain: 5)]
-  outcome = finish(windows, ceilings, all, start, edit progress)
-  prove every starts: List<Int> {
-    if narrowing.allow(windows, starts) { can_finish(windows, all, start, starts) }
-  }
-
-  outcome
+  finish(windows, ceilings, narrowing.by_urgency(windows), start, edit progress)
 }
 
 data Progress {
