@@ -26,11 +26,12 @@ None. The owner has settled the earlier ones, and the answers are among the rule
 - The old order compares topics by their bytes, so capitals come first, and then goes by issue number.
 - A file is refused if it has an unknown field, a repeated name or number, an unlisted expert or discussion, or a vote on a vote, even in an issue that isn't selected. That includes an expert who's named twice on one issue.
 - `"at": null` isn't a time, so it's refused, as a null `from` or `until` is. A time outside the meeting's hours is read, and then its issue can't be held.
+- The warnings about fixed times come after the report. A run that can't write its report gives none.
 - A fixed time plays no part in the selection or the turns. So with `--fit`, an issue that has one is left out if those taken before it leave it no room.
 - If the old agenda is valid and the search finds nothing with less waiting, the old one is printed.
 - An expert whom no selected issue needs isn't listed.
 - The searches are limited by their width and not by the clock, so the same input always gives the same output.
-- Without `--fit`, a meeting whose selected issues can't all be held is refused, and nothing is dropped. One that's too large to search in full can get exit code 4, even if it's impossible. Both refusals suggest `--fit`.
+- Without `--fit`, a meeting whose selected issues can't all be held is refused, and nothing is dropped. It gets exit code 4 if neither search shows that it's impossible and the one for less waiting finds no agenda, even if the quick one found one. Both refusals suggest `--fit`.
 - With `--fit`, an issue and any discussion that it brings are taken only if some valid agenda holds them and everything taken so far. Waiting plays no part. The discussion counts as taken just before its vote.
 - In a reason for leaving an issue out, a vote is tried without its discussion unless that's named. So "alone" means just the vote.
 - If `--fit` takes issues for which the search for less waiting then finds no agenda, it prints the one that showed that they can be held. That one was made with no thought of waiting.

@@ -32,7 +32,7 @@ You need Stet, Go 1.23 or later, and a C compiler. Keep tmp/main.foreign beside 
 
 A meeting of up to about 20 issues is usually searched in full within a second. A larger one gets the best agenda found in five to ten seconds, and the output says so. `--width N` sets how many partial agendas are kept at each step, and so trades time and memory for a wider search. The default is about 14,000 for 30 issues. A day of 1,440 one-minute issues takes half a minute, or several minutes if each needs dozens of experts.
 
-If the selected issues can't all be held, the meeting is refused, and the message suggests `--fit`.
+If the selected issues can't all be held, the meeting is refused, and the message suggests `--fit`. That's usually settled at once, by a quick search that ignores waiting.
 
 | Exit code | Meaning |
 |-|-|
@@ -41,6 +41,8 @@ If the selected issues can't all be held, the meeting is refused, and the messag
 | 3 | The output couldn't be written. |
 | 4 | No valid agenda was found, but the search was cut short. A larger `--width` might find one, or there may be none. |
 | 5 | The old module's selection was wrong. |
+
+At the default width, exit 4 is for days that are hard to settle. Such a day has dozens of issues and hardly a minute to spare. Guests or fixed times cut it into gaps, and the issues have so many different lengths that counting doesn't show whether they fit, as with lengths of 4, 6, 8 and so on up to 20 minutes, and two of 5. A tight day that can be held also gets exit 4 if the search for less waiting misses all of its agendas. `--fit` then prints any that the quick search finds.
 
 ## Starting an issue at its announced time
 An issue with an `at` field starts at exactly that time, and the others go around it with as little waiting as can be found. Any number of issues may have one. Lunch is just an issue that needs no experts:
@@ -87,9 +89,11 @@ Each gets the first of these reasons that applies. After a colon come any fixed 
 | `can't be held with #4 #5: …` | It clashes with those issues. They're what remains of those taken before it, and of any discussion that it brings, once each that's surely not needed for the clash has been dropped, earliest first. |
 | `no agenda was found: try a larger --width` | A search was cut short before it could tell. |
 
-Whether some issues can be held is settled by a second, much quicker search, which tries at most `--width` agendas each time. At the default width it's seldom cut short. That mostly happens when the day is nearly full and experts' times or fixed times fall between the issues' lengths, as with a guest at 10:07 among issues of 5, 10 and 15 minutes.
+Whether some issues can be held is settled by the quick search, which `--width` limits too. At the default width it's only cut short on days that are hard to settle, as for exit 4. That was one of 2,380 drawn days with up to 12 guests or fixed times.
 
-A full day of 80 open issues and 25 experts usually takes under five seconds, and the hardest that was tried took 15. A day of 1,440 one-minute issues takes about a minute, or a minute and a half if all have fixed times and two of those clash.
+At any width, an issue is still taken if the agenda has room for it, in a pause or in the slots of issues that were taken after its turn, without moving any that was taken before it. The later issues then have their turns again.
+
+A full day of 80 open issues and up to 25 experts usually takes under ten seconds, with or without guests and fixed times. Most of that is the search for less waiting. The hardest of the drawn days took 22. A day of 1,440 one-minute issues takes under a minute, or nearly two if all have fixed times and two of those clash.
 
 ## The input
 It's JSON, from a file or standard input. [examples/styles.json](examples/styles.json) is a whole one. Times are HH:MM, from 00:00 to 24:00.
@@ -115,13 +119,14 @@ It's JSON, from a file or standard input. [examples/styles.json](examples/styles
 - A vote starts only after its discussion has ended, if both are at this meeting.
 - An issue with a fixed time starts at exactly that time.
 
-The search also checks its own bookkeeping, such as the waiting that it counted, and panics if that's wrong. With `--fit`, each agenda that the quick search finds is checked against the rules above.
+The search also checks its own bookkeeping, such as the waiting that it counted, and panics if that's wrong. Each agenda that the quick search finds, or that's made by adding an issue in a pause, is checked against the rules above.
 
 **Proved,** for a meeting of any size, in every run that passes those checks
 - If the waiting is called "the least possible", no valid agenda has less, in any order and with any pauses.
 - The command only exits with 1 if no agenda is valid.
 - If a refusal names issues, they really have to be held between the two times that it gives. Its minutes are their total, and that doesn't fit.
 - If the order by topic is valid, when it's run from the meeting's start with no pause, the meeting is never refused and the total waiting is no more than in that order. With a fixed time, that order is seldom valid.
+- A file that's accepted has no two experts with one name, no two issues with one number, and no issue that names an expert twice.
 - The meeting has just the issues that the old module selected, and every expert whom they need. If the command finds fault with that selection, it exits with 5.
 - An expert's joining and leaving times are the start of their first item and the end of their last. Their waiting is the sum of the gaps between their items.
 
@@ -129,22 +134,23 @@ With `--fit`, the checks and proofs above apply to a copy of the file in which t
 - If an issue is listed as one that can't be held, alone or with certain others, no valid agenda holds them, whatever else it has. The other reasons, such as `no time left`, are only tested.
 - Every open issue is on the agenda or in the list, and not both. The list has only open issues, once each.
 - Each issue on the agenda is as the file gives it, so none is made to fit by losing its fixed time.
-- An issue that was taken is never given up at a later turn. If the old module then drops one, the command exits with 5.
+- An issue that was taken is never given up at a later turn. (That leaves out turns that are given again, to make room for an earlier issue.) If the old module then drops one, the command exits with 5.
 - An issue is only said to clash with issues that were already taken, or with its own discussion.
 - The command never exits with 1 or 4.
 
-The proofs are about what the command works out, once the file has been read. Reading the file is only tested. So is printing each figure, name and time in its right place, except in the line that begins "Waiting in this order". Nothing is proved about how long a run takes.
+The proofs are about what the command works out, once the file has been read. Apart from those repeats, reading the file is only tested. So is printing each figure, name and time in its right place, except in the line that begins "Waiting in this order". Nothing is proved about how long a run takes.
 
 **Only tested**
 - That the search passes its checks, and that it's complete on ordinary meetings and says so. Up to 7 issues, it's compared with a model that tries every order and every pause, and up to 14 with an exact table. On larger meetings, only its checks and the rules are tried.
 - That a search which is cut short finds an agenda if there is one. It can miss one. It's tried on drawn meetings of 25 to 44 issues that are known to have one, with long talks and guests who have short slots.
 - The rest of `--fit`'s choice: the order of the turns, that an issue which can be held is taken, which reason is given, and that a clash names no more issues than it should. Up to 10 issues, they're compared with a model that uses the exact table.
+- That no issue is left out if it could have a later one's slot. At narrow widths on drawn days, a model tries every start for each left-out issue.
 - That `--fit` prints the same report as the file with the left-out issues deferred, and keeps an agenda that the meeting gets without it. That's tried on drawn backlogs at narrow widths, and the first on full days too.
-- That the quick search passes its check and is seldom cut short. It's compared with the exact table up to 9 issues, and tried on meetings of 25 to 64 issues that are known to have an agenda.
+- That the quick search passes its check and is seldom cut short. It's compared with the exact table up to 9 issues, and tried on meetings of 25 to 64 issues that are known to have an agenda, on drawn working days with guests and fixed times, and on days whose gaps are plainly too small.
 - That both searches do as well with fixed times. Up to 10 issues, the least waiting and `--fit`'s choice are compared with the exact table, and a few full days are tried. That a fixed time has no effect on the agenda if its issue is done, deferred or not selected is tried on drawn backlogs, and so are the warnings.
 - That a refusal names issues whenever some don't fit between two times.
 - The Go module and the call to it. The selection and the order by topic are compared with a model on drawn backlogs.
 - That a wrong selection is refused, as when it has a vote whose discussion is neither done nor selected. A run doesn't notice one that only leaves out an issue, or is in the wrong order.
 - Reading the input, and printing the result. The report's lines are compared with a model on drawn meetings, and a refusal's words and the list of left-out issues with a few examples.
 
-The terms that the claims use are in src/agenda.stet, src/attendance.stet and src/limits.stet. To follow the proof about the search, read src/course.stet and then src/proofs/search.stet. For `--fit`, read src/choice.stet, src/feasibility.stet and src/windows.stet.
+The terms that the claims use are in src/agenda.stet, src/attendance.stet and src/limits.stet. To follow the proof about the search, read src/course.stet and then src/proofs/search.stet. For `--fit`, read src/choice.stet. The quick search is in src/feasibility.stet, and its parts are in src/windows.stet, src/packing.stet and src/ceiling.stet.
