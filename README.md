@@ -42,7 +42,7 @@ If the selected issues can't all be held, the meeting is refused, and the messag
 | 4 | No valid agenda was found, but the search was cut short. A larger `--width` might find one, or there may be none. |
 | 5 | The old module's selection was wrong. |
 
-At the default width, exit 4 is for days that are hard to settle. Such a day has dozens of issues and hardly a minute to spare. Guests or fixed times cut it into gaps, and the issues have so many different lengths that counting doesn't show whether they fit, as with lengths of 4, 6, 8 and so on up to 20 minutes, and two of 5. A tight day that can be held also gets exit 4 if the search for less waiting misses all of its agendas. `--fit` then prints any that the quick search finds.
+At the default width, exit 4 is for days that are hard to settle. Such a day has dozens of issues and hardly a minute to spare. Guests or fixed times cut it into gaps, and the issues have so many different lengths that counting doesn't show whether they fit, as with lengths of 4, 6, 8 and so on up to 20 minutes, and one of 5. A tight day that can be held also gets exit 4 if the search for less waiting misses all of its agendas. `--fit` then prints any that the quick search finds.
 
 ## Starting an issue at its announced time
 An issue with an `at` field starts at exactly that time, and the others go around it with as little waiting as can be found. Any number of issues may have one. Lunch is just an issue that needs no experts:
@@ -89,11 +89,11 @@ Each gets the first of these reasons that applies. After a colon come any fixed 
 | `can't be held with #4 #5: …` | It clashes with those issues. They're what remains of those taken before it, and of any discussion that it brings, once each that's surely not needed for the clash has been dropped, earliest first. |
 | `no agenda was found: try a larger --width` | A search was cut short before it could tell. |
 
-Whether some issues can be held is settled by the quick search, which `--width` limits too. At the default width it's only cut short on days that are hard to settle, as for exit 4. That was one of 2,380 drawn days with up to 12 guests or fixed times.
+Whether some issues can be held is settled by the quick search, which `--width` limits too. At the default width it's seldom cut short, and then on days that are hard to settle, as for exit 4. Of 2,380 drawn days with up to 12 guests or fixed times, one had issues for which no agenda was found.
 
 At any width, an issue is still taken if the agenda has room for it, in a pause or in the slots of issues that were taken after its turn, without moving any that was taken before it. The later issues then have their turns again.
 
-A full day of 80 open issues and up to 25 experts usually takes under ten seconds, with or without guests and fixed times. Most of that is the search for less waiting. The hardest of the drawn days took 22. A day of 1,440 one-minute issues takes under a minute, or nearly two if all have fixed times and two of those clash.
+A full day of 80 open issues and up to 25 experts usually takes under ten seconds, with or without guests and fixed times. Most of that is the search for less waiting. The hardest that was tried took 22. A day of 1,440 one-minute issues takes under a minute, or nearly two if all have fixed times and two of those clash.
 
 ## The input
 It's JSON, from a file or standard input. [examples/styles.json](examples/styles.json) is a whole one. Times are HH:MM, from 00:00 to 24:00.
