@@ -1,21 +1,14 @@
 # Notes
 
-## Open questions
-None. The owner has settled the earlier ones, and the answers are among the rules below.
-
 ## Rules that must always hold
-1. Every selected issue is on the agenda once, for its full time, and no other issue is. The old module selects them, and with `--fit` they're the issues that were taken.
-2. Nobody is needed at a time when they aren't available.
+1. No issue goes missing. Every selected issue is on the agenda once, for its full time, and no other issue is. The old module selects them, and with `--fit` they're the issues that were taken. With `--fit`, every other open issue is listed once as left out. Without it, an agenda comes with a warning for every other open issue that has a fixed time.
+2. An issue is only held inside the meeting's hours, while all of its experts are available, and at its fixed time if it has one. Items never overlap.
 3. A vote never comes before the end of its discussion.
-4. Items never overlap, or fall outside the meeting's hours.
-5. We never wait longer in total than we would under the old agenda, if that one is valid.
-6. If I join and leave when I'm told to, I miss none of my items, and the rest of my stay is the waiting that's reported.
-7. I'm only told that no agenda is possible, or that none has less waiting, if that's true.
-8. With `--fit`, every open issue is either on the agenda or in the list of those left out, once.
-9. An issue is never left out for the sake of one that was taken after its turn. At no width is one left out if the printed agenda has room for it, without moving any that was taken before it.
-10. If I'm told that an issue can't be held, alone or with certain others, no valid agenda holds them.
-11. With `--fit` the command never exits with 1 or 4, and a meeting that gets an agenda without it gets the same one.
-12. An issue with a fixed time is never on the agenda at any other time. If it's open and isn't on the agenda that's printed, I'm told.
+4. We never wait longer in total than we would under the old agenda, if that one is valid.
+5. If I join and leave when I'm told to, I miss none of my items, and the rest of my stay is the waiting that's reported.
+6. I'm only told that no agenda is possible, that none has less waiting, or that none holds an issue (alone or with certain others), if that's true.
+7. With `--fit`, an issue is never left out for the sake of one that was taken after its turn. At no width is one left out if the printed agenda has room for it, without moving any that was taken before it.
+8. With `--fit` the command never exits with 1 or 4, and a meeting that gets an agenda without it gets the same one.
 
 ## Other rules
 - An agenda may have pauses, and may begin late. A pause counts as waiting for everyone who has joined and can't leave yet.
