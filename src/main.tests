@@ -6,8 +6,14 @@ import ./legacy { Legacy }
 import ./model
 import ./samples
 
-const styles: Str = embed "../examples/styles.json"
-const styles_agenda: Str = embed "../examples/styles.txt"
+const examples = embed "../examples/"
+const styles = example("styles.json")
+const styles_agenda = example("styles.txt")
+
+fn example(wanted: Str) -> Text {
+  (_, contents) = examples.first_where(((path, _)) => path == wanted) else panic("no example")
+  contents.utf8_lossy()
+}
 
 fn with_tool(scene: fn()) {
   scenarios.run(main, autostart: false, files: [("styles.json", styles)], scene)
@@ -145,18 +151,11 @@ test "a wrong selection by the old module ends with 5, and prints no agenda" wit
   })
 }
 
-const fit_examples = embed "../examples/fit/"
-
-fn fit_example(wanted: Str) -> Text {
-  (_, contents) = fit_examples.first_where(((name, _)) => name == wanted) else panic("no example")
-  contents.utf8_lossy()
-}
-
 test "--fit prints the agenda of what can be held, and why the rest is left out" with scenarios {
   name =
     each("absent_expert", "clashes", "vote_clash", "guest", "nothing_taken", "nothing_left_out")
-  input = fit_example("{name}.json")
-  stdout = fit_example("{name}.txt")
+  input = example("fit/{name}.json")
+  stdout = example("fit/{name}.txt")
   with_tool(() => {
     expect run_command("--fit", input: input) == CommandResult { stdout }
     expect run_command("--fit --width 1000", input: input) == CommandResult { stdout }
@@ -166,7 +165,7 @@ test "--fit prints the agenda of what can be held, and why the rest is left out"
 test "without --fit, an absent expert still gets the meeting refused" with scenarios {
   why = "#1 can't start before 14:00 and must end by 09:55, but would take 25 minutes"
   with_tool(() => {
-    expect run_command("", input: fit_example("absent_expert.json")) == refused(1, why)
+    expect run_command("", input: example("fit/absent_expert.json")) == refused(1, why)
   })
 }
 
@@ -216,7 +215,7 @@ const gaps = """
   """
 
 test "a reason gives only the times that are inside the meeting's hours" with scenarios {
-  input = fit_example("absent_expert.json")
+  input = example("fit/absent_expert.json")
     .replace(`"from": "08:00", "until": "12:00"`, `"from": "09:00", "until": "10:00"`)
     .replace(`"from": "14:00"`, `"from": "09:36", "until": "10:00"`)
   with_tool(() => {
@@ -225,24 +224,17 @@ test "a reason gives only the times that are inside the meeting's hours" with sc
 }
 
 test "nothing in the list can send control codes to the terminal" with scenarios {
-  input = fit_example("nothing_taken.json").replace("Eli", `E\u001b\n`).replace("Mas", `\u001b`)
+  input = example("fit/nothing_taken.json").replace("Eli", `E\u001b\n`).replace("Mas", `\u001b`)
   with_tool(() => {
     printed = run_command("--fit", input: input).stdout
     expect printed.contains("E\u{fffd}\u{fffd} until") and printed.contains("\u{fffd}onry")
   })
 }
 
-const at_examples = embed "../examples/at/"
-
-fn at_example(wanted: Str) -> Text {
-  (_, contents) = at_examples.first_where(((name, _)) => name == wanted) else panic("no example")
-  contents.utf8_lossy()
-}
-
 test "an issue starts at its fixed time, and the others go around it" with scenarios {
   name = each("lunch", "guest", "opening")
-  input = at_example("{name}.json")
-  stdout = at_example("{name}.txt")
+  input = example("at/{name}.json")
+  stdout = example("at/{name}.txt")
   with_tool(() => {
     expect run_command("", input: input) == CommandResult { stdout }
     expect run_command("--fit", input: input) == CommandResult { stdout }
@@ -250,7 +242,7 @@ test "an issue starts at its fixed time, and the others go around it" with scena
 }
 
 test "an `at` that isn't a time ends with 2, even on an issue that isn't open" with scenarios {
-  input = at_example("guest.json").replace(`"09:30"`, `"09:60", "status": "deferred"`)
+  input = example("at/guest.json").replace(`"09:30"`, `"09:60", "status": "deferred"`)
   stderr = "agenda: \"issues[2].at\": must be a time from 00:00 to 24:00\n"
   with_tool(() => {
     expect run_command("", input: input) == CommandResult { exit_code: 2, stderr }
@@ -260,15 +252,15 @@ test "an `at` that isn't a time ends with 2, even on an issue that isn't open" w
 test "--fit gives the fixed times in a reason, and they help no issue to be taken" with scenarios {
   name = each("overrun", "clash", "no_effect")
   with_tool(() => {
-    expect run_command("--fit", input: at_example("{name}.json"))
-      == CommandResult { stdout: at_example("{name}.txt") }
+    expect run_command("--fit", input: example("at/{name}.json"))
+      == CommandResult { stdout: example("at/{name}.txt") }
   })
 }
 
 test "a meeting that can't keep its fixed times is refused, and they're blamed" with scenarios {
   why = "#2 can't start before 09:45 and must end by 10:00, but would take 20 minutes"
   with_tool(() => {
-    expect run_command("", input: at_example("overrun.json")) == refused(1, why)
+    expect run_command("", input: example("at/overrun.json")) == refused(1, why)
     expect run_command("", input: gaps.replace(`["Ana"]`, `[], "at": "09:10"`))
       == refused(1, "no agenda fits the experts' times and the fixed times")
 
