@@ -353,3 +353,50 @@ test "an open issue with a fixed time is always held then, listed or warned of" 
     expect warned > 5
   })
 }
+
+test "the whole report, with a pause, at the end of the day, and with one minute's waiting"
+    with scenarios {
+  name = each("pause", "end_of_day", "done_discussion")
+  with_tool(() => {
+    expect run_command("", input: example("plain/{name}.json"))
+      == CommandResult { stdout: example("plain/{name}.txt") }
+  })
+}
+
+test "the warnings go by number, and not by the order in the file" with scenarios {
+  stderr = """
+    agenda: #5 is fixed at 11:30 but wasn't selected
+    agenda: #9 is fixed at 13:25 but wasn't selected
+
+    """
+  with_tool(() => {
+    expect run_command("", input: example("at/not_selected.json"))
+      == CommandResult { stdout: example("at/not_selected.txt"), stderr }
+  })
+}
+
+test "a refusal names both of the issues that need a guest's short slot" with scenarios {
+  why = "#1 #3 can't start before 09:20 and must end by 09:40, but would take 25 minutes"
+  with_tool(() => {
+    expect run_command("", input: example("plain/overbooked.json")) == refused(1, why)
+  })
+}
+
+test "if only the quick search finds an agenda, a plain run ends with 4 and --fit prints it"
+    with scenarios {
+  input = example("fit/narrow.json")
+  why = "no valid agenda was found, but there may be one: try a --width above 1"
+  with_tool(() => {
+    expect run_command("--width 1", input: input) == refused(4, why)
+    expect run_command("--width 1 --fit", input: input)
+      == CommandResult { stdout: example("fit/narrow.txt") }
+  })
+}
+
+test "a vote on a vote ends with 2, even if it's deferred" with scenarios {
+  stderr = "agenda: #3 is a vote on #2, which is itself a vote\n"
+  with_tool(() => {
+    expect run_command("", input: example("plain/vote_on_vote.json"))
+      == CommandResult { exit_code: 2, stderr }
+  })
+}
