@@ -145,6 +145,16 @@ pub fn find_fault(meeting: Meeting, slots: [Slot]) -> Fault? {
   find_absence(meeting, slots) else find_early_vote(slots) else find_moved(slots)
 }
 
+// For an agenda from code that isn't proved to keep the rules. A fault there is a bug, so this
+// panics and names the source.
+pub fn assert_valid(meeting: Meeting, slots: [Slot], source: Str) {
+  claim is_valid(meeting, slots)
+
+  if find_fault(meeting, slots) is some(fault) {
+    panic("the agenda from {source} isn't valid: {fault}")
+  }
+}
+
 fn has_right_issues(meeting: Meeting, slots: [Slot]) -> Bool {
   claim result == holds_each_issue_once(meeting, slots)
 

@@ -156,6 +156,6 @@ fn timed(meeting: Meeting, turns: [Turn]) -> List<Slot> {
     Slot { issue, start: turn.end - issue.minutes, end: turn.end }
   })
 
-  if agenda.find_fault(meeting, slots) is some(fault) { panic("the agenda isn't valid: {fault}") }
+  agenda.assert_valid(meeting, slots, "the quick search")
   slots
 }

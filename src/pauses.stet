@@ -25,6 +25,6 @@ pub fn fill(meeting: Meeting, fixed: [Slot]) -> List<Slot>? {
     slots.insert(slots.count(slot => slot.start < start), Slot { issue, start, end })
   }
 
-  if agenda.find_fault(meeting, slots) is some(fault) { panic("the agenda isn't valid: {fault}") }
+  agenda.assert_valid(meeting, slots, "filling pauses")
   slots
 }

@@ -48,8 +48,8 @@ pub fn make(meeting: Meeting, width: Width) -> Plan {
   }
 
   search.Outcome { best: found, is_complete } = search.least_waiting(meeting, width)
-  if found is some(slots) and agenda.find_fault(meeting, slots) is some(fault) {
-    panic("the search's agenda isn't valid: {fault}")
+  if found is some(slots) {
+    agenda.assert_valid(meeting, slots, "the search for less waiting")
   }
 
   // A tie goes to the old agenda, which keeps each topic together.
@@ -67,10 +67,7 @@ pub fn make_or_keep(meeting: Meeting, width: Width, known: List<Slot>) -> Plan {
   claim result.meeting == meeting
 
   make(meeting, width) catch _ {
-    if agenda.find_fault(meeting, known) is some(fault) {
-      panic("the known agenda isn't valid: {fault}")
-    }
-
+    agenda.assert_valid(meeting, known, "the choice of issues")
     by_topic = agenda.by_topic(meeting)
     Plan { meeting, slots: known, by_topic, is_least: nobody_waits(meeting, known) }
   }
