@@ -5,7 +5,7 @@ import ./backlog { Backlog, Id, Issue }
 import ./feasibility { Answer }
 import ./meeting { Meeting }
 import ./pauses
-import ./search { Width }
+import ./widths { Width }
 
 pub type Reason =
   | needs(discussion: Id)
@@ -182,7 +182,7 @@ fn try_holding(backlog: Backlog, issues: List<Issue>, width: Width?) -> Answer {
     agenda.more_issues_never_help(trial, larger)
   }
 
-  feasibility.check(trial, width else search.default_width(trial))
+  feasibility.check(trial, widths.given_or_default(width, trial))
 }
 
 // The issue can't be held with all of `others`. Drops each in turn, if that's still so without it.

@@ -9,7 +9,7 @@ import ./backlog { Issue }
 import ./meeting { Meeting }
 import ./packing { Outcome }
 import ./problem { Problem }
-import ./search { Width }
+import ./widths { Width }
 import ./windows as narrowing { Turn, Window }
 
 pub type Answer = possible(List<Slot>) | impossible | cut_short
@@ -32,8 +32,7 @@ fn settle(windows: [Window], width: Width) -> Outcome {
 
   first = search_by_splitting(windows, tries: 1)
   if first is not :cut_short { return first }
-  for pass_width in [width / 256, width / 16, width] {
-    if pass_width == 0 { continue }
+  for pass_width in widths.of_passes(width) {
     packed = packing.search(windows, pass_width)
     if packed is not :cut_short { return packed }
     outcome = search_by_splitting(windows, tries: pass_width)

@@ -46,7 +46,7 @@ test "an agenda is found for large meetings that are known to have one" {
   for seed in 0..200 {
     day = model.crowded_meeting(u64(seed), issue_count: 25 + seed % 40)
     meeting = Meeting { ..day, issues: day.issues.reversed() }
-    expect check(meeting, search.default_width(meeting)) is :possible(_)
+    expect check(meeting, widths.default_for(meeting)) is :possible(_)
   }
 }
 

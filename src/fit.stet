@@ -5,7 +5,7 @@ import ./choice as choices { Choice, LeftOut }
 import ./feasibility
 import ./meeting { BadSelection, Meeting }
 import ./plan { Plan }
-import ./search { Width }
+import ./widths { Width }
 
 pub data Fitted { plan: Plan, left_out: List<LeftOut> }
 
@@ -42,7 +42,7 @@ pub fn make(backlog: Backlog, width: Width?) -> Fitted {
     selected = meeting.select(deferring(backlog, left_out))
     if not taken.all(issue => selected.issues.has(issue)) { fail BadSelection {} }
     own_slots = slots.filter(slot => taken.has(slot.issue))
-    chosen = plan.make_or_keep(selected, width else search.default_width(selected), own_slots)
+    chosen = plan.make_or_keep(selected, widths.given_or_default(width, selected), own_slots)
     prove every issue in selected.issues { backlog.issues.has(issue) }
     known = choice.find_missed(backlog, chosen.slots) else return Fitted { plan: chosen, left_out }
   }
@@ -51,7 +51,7 @@ pub fn make(backlog: Backlog, width: Width?) -> Fitted {
 // A meeting that gets an agenda without `--fit` has to keep all of its issues. Either search can be
 // cut short where the other isn't, so this only returns no slots if neither finds an agenda.
 fn usual_agenda(selected: Meeting, given_width: Width?) -> List<Slot> {
-  width = given_width else search.default_width(selected)
+  width = widths.given_or_default(given_width, selected)
   match feasibility.check(selected, width) {
     :possible(slots) => slots
     :impossible => []

@@ -10,13 +10,13 @@ import ./fit
 import ./meeting
 import ./plan
 import ./report
-import ./search
+import ./widths { Width }
 
 // Orders the issues in FILE, or on standard input, so that experts spend less time waiting.
 data Options {
   file: cli.File?,
-  fit: Bool,             // put off the issues that can't be held, and say why
-  width: search.Width?,  // keep about N partial agendas at each step of the search
+  fit: Bool,      // put off the issues that can't be held, and say why
+  width: Width?,  // keep about N partial agendas at each step of the search
 }
 
 Options is cli.Cli { file as "FILE", width as "--width N" }
@@ -54,12 +54,12 @@ fn report_for(group: Backlog, options: Options) -> Output {
   }
 
   selected = meeting.select(group)
-  width = options.width else search.default_width(selected)
+  width = widths.given_or_default(options.width, selected)
   chosen = plan.make(selected, width) catch e { fail refusal(e, selected, width) }
   Output { text: report.render(chosen), warnings: report.warnings(group, selected) }
 }
 
-fn refusal(reason: plan.NoPlan, selected: meeting.Meeting, width: search.Width) -> Failure {
+fn refusal(reason: plan.NoPlan, selected: meeting.Meeting, width: Width) -> Failure {
   message = match reason {
     :overbooked(why) => report.explain(why)
     :impossible if selected.issues.any(issue => issue.at is not none) => {

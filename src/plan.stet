@@ -6,7 +6,8 @@ import ./feasibility
 import ./limits { Overbooking }
 import ./meeting { Meeting }
 import ./problem { Problem }
-import ./search { Width }
+import ./search
+import ./widths { Width }
 
 pub type Plan {
   pub readonly meeting: Meeting,

@@ -57,14 +57,14 @@ test "a long talk that has to come before three guests doesn't get the meeting r
   day = day_with_a_talk()
   meeting = Meeting { ..day, issues: day.issues.reversed() }
   expect agenda.find_fault(meeting, agenda.by_topic(meeting)) is not none
-  expect make(meeting, search.default_width(meeting)).slots.size == 30
+  expect make(meeting, widths.default_for(meeting)).slots.size == 30
 }
 
 test "a long talk that has to come before three guests doesn't leave the old agenda unimproved" {
   set_time_limit(120s)
   meeting = day_with_a_talk()
   expect agenda.find_fault(meeting, agenda.by_topic(meeting)) is none
-  plan = make(meeting, search.default_width(meeting))
+  plan = make(meeting, widths.default_for(meeting))
   expect 2 * attendance.total_waiting(meeting, plan.slots)
     < attendance.total_waiting(meeting, plan.by_topic)
 }

@@ -10,6 +10,7 @@ import ./course { Course }
 import ./meeting { Meeting }
 import ./partial as partials { Next, Partial }
 import ./problem as problems { Item, Outlook, Problem }
+import ./widths { Width }
 
 part proofs/search
 
@@ -38,16 +39,6 @@ fn Rivals.offer(edit self, partial: Partial, item: Size, before: Frozen<Draft>) 
 fn Rivals.promise(self) -> (Int, Int) {
   best = @drafts.min_by(draft => draft.partial.waiting) else panic("empty sets have been dropped")
   (best.partial.waiting + @outlook.least_to_come, best.partial.end - @outlook.resume_by)
-}
-
-// About how many drafts the search keeps at each step.
-pub type Width = Int where it >= 1
-
-// Returns a width that takes a few seconds. Only a meeting of hundreds of issues takes longer.
-pub fn default_width(meeting: Meeting) -> Width {
-  count = meeting.issues.size
-  work_per_set = count + meeting.issues.sum(issue => issue.experts.size) + 50
-  max(2_000_000_000 / max(count * count * work_per_set, 1), 1)
 }
 
 pub data Outcome {
@@ -89,8 +80,7 @@ fn run_passes(problem: Problem, width: Width) -> Pass {
   claim if result.is_complete { is_unbeaten(problem, result.best, to_beat: none) }
 
   var best: Draft? = none
-  for pass_width in [width / 256, width / 16, width] {
-    if pass_width == 0 { continue }
+  for pass_width in widths.of_passes(width) {
     pass = run_pass(problem, pass_width, to_beat: best?.partial.waiting)
     best = lesser(best, pass.best)
     if pass.is_complete { return Pass { best, is_complete: true } }

@@ -90,7 +90,7 @@ test "it finds the least waiting in meetings of an ordinary size" {
   for seed in 0..210 {
     meeting = model.random_meeting(u64(seed), issue_count: 8 + seed % 7, most_spare: 25)
     least = model.least_waiting_by_table(meeting)
-    expect found_waiting(meeting, default_width(meeting)) == least
+    expect found_waiting(meeting, widths.default_for(meeting)) == least
     if least is none { impossible += 1 } else if least != 0 { with_waiting += 1 }
   }
 
