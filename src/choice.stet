@@ -1,8 +1,9 @@
 // Which issues `--fit` takes, and why it leaves out the others. The turns are the old module's, but
 // an issue is only taken if it can be held with those that were taken before it.
 import ./agenda { Slot }
+import ./answer { Answer }
 import ./backlog { Backlog, Id, Issue }
-import ./feasibility { Answer }
+import ./feasibility
 import ./meeting { Meeting }
 import ./pauses
 import ./widths { Width }
@@ -134,7 +135,7 @@ fn Choice.give_turn(
 
   if not added.all(it => @slots.any(slot => slot.issue == it)) {
     @slots = match try_holding(backlog, @taken + added, width) {
-      :possible(slots) => slots
+      :found(slots) => slots
       :impossible => return :clash(fewest_in_clash(backlog, issue, @taken + brought, width))
       :cut_short => in_pauses(backlog, @slots, @taken, added) else {
         @doubts.push(Doubt { taken_count: @taken.size, added })
@@ -168,7 +169,7 @@ fn in_pauses(backlog: Backlog, slots: [Slot], kept: [Issue], added: [Issue]) -> 
   pauses.fill(trial, slots.filter(slot => kept.has(slot.issue)))
 }
 
-fn try_holding(backlog: Backlog, issues: List<Issue>, width: Width?) -> Answer {
+fn try_holding(backlog: Backlog, issues: List<Issue>, width: Width?) -> Answer<List<Slot>> {
   claim if result is :impossible { cannot_be_held(backlog, issues) }
 
   Backlog { start, end, experts, .. } = backlog

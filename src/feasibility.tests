@@ -10,19 +10,19 @@ fn with_gaps(lengths: [Int]) -> Meeting {
 }
 
 test "issues have to fit in the gaps, and not just in the total time" {
-  expect check(with_gaps([5, 5, 6, 7, 7]), 1000) is :possible(_)
+  expect check(with_gaps([5, 5, 6, 7, 7]), 1000) is :found(_)
   expect check(with_gaps([5, 5, 5, 5, 5, 5]), 1000) is :impossible
 }
 
 test "a search that's cut short doesn't say either way" {
-  expect check(with_gaps([2, 4, 5, 5, 6, 8]), 1000) is :possible(_)
+  expect check(with_gaps([2, 4, 5, 5, 6, 8]), 1000) is :found(_)
   expect check(with_gaps([2, 4, 5, 5, 6, 8]), 1) is :cut_short
   expect check(with_gaps([1, 3, 6, 6, 7, 7]), 1000) is :impossible
   expect check(with_gaps([1, 3, 6, 6, 7, 7]), 1) is :cut_short
 }
 
 test "a meeting with no issues can be held" {
-  expect check(Meeting { start: 0, end: 1, experts: [], issues: [] }, 1) == :possible([])
+  expect check(Meeting { start: 0, end: 1, experts: [], issues: [] }, 1) == :found([])
 }
 
 test "the answer is the model's, and a narrow search never gives the opposite" {
@@ -31,7 +31,7 @@ test "the answer is the model's, and a narrow search never gives the opposite" {
     meeting = model.random_meeting(u64(seed), issue_count: 1 + seed % 9, most_spare: 4)
     is_possible = model.least_waiting_by_table(meeting) is not none
     answer = check(meeting, 1000)
-    expect if is_possible { answer is :possible(_) } else { answer is :impossible }
+    expect if is_possible { answer is :found(_) } else { answer is :impossible }
     if not is_possible { impossible += 1 }
 
     narrow = check(meeting, 1)
@@ -46,11 +46,11 @@ test "an agenda is found for large meetings that are known to have one" {
   for seed in 0..200 {
     day = model.crowded_meeting(u64(seed), issue_count: 25 + seed % 40)
     meeting = Meeting { ..day, issues: day.issues.reversed() }
-    expect check(meeting, widths.default_for(meeting)) is :possible(_)
+    expect check(meeting, widths.default_for(meeting)) is :found(_)
   }
 }
 
-// A meeting's answer usually comes from whichever way is quicker, which could hide the other's
+// A meeting's answer usually comes from whichever method is quicker, which could hide the other's
 // slips.
 test "splitting and packing each give the model's answer" {
   set_time_limit(120s)
@@ -67,10 +67,10 @@ test "splitting and packing each give the model's answer" {
     windows = windows_of(Problem(meeting))
     is_possible = model.can_hold(day, issues)
     if not is_possible { impossible += 1 }
-    for outcome in [search_by_splitting(windows, 100_000), packing.search(windows, 100_000)] {
-      match outcome {
+    for answer in [splitting.search(windows, 100_000), packing.search(windows, 100_000)] {
+      match answer {
         :found(turns) => expect agenda.find_fault(meeting, timed(meeting, turns)) is none
-        :impossible | :cut_short => expect outcome is :impossible and not is_possible
+        :impossible | :cut_short => expect answer is :impossible and not is_possible
       }
     }
   }

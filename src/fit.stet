@@ -53,7 +53,7 @@ pub fn make(backlog: Backlog, width: Width?) -> Fitted {
 fn usual_agenda(selected: Meeting, given_width: Width?) -> List<Slot> {
   width = widths.given_or_default(given_width, selected)
   match feasibility.check(selected, width) {
-    :possible(slots) => slots
+    :found(slots) => slots
     :impossible => []
     :cut_short => {
       usual = plan.make(selected, width) catch _ { return [] }

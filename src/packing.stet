@@ -1,15 +1,15 @@
-// Looks for an agenda by going through the day, and trying each issue that could come next. It's
-// quick where many issues are alike, as when a few lengths have to fill the gaps between guests. Of
-// two that are as long it only tries the more urgent, and it remembers where it got stuck.
+// The quick search's second method. It goes through the day, and tries each issue that could come
+// next. It's quick where many issues are alike, as when a few lengths have to fill the gaps between
+// guests. Of two that are as long it only tries the more urgent, and it remembers where it got
+// stuck.
+import ./answer { Answer }
 import ./ceiling { Ceiling }
 import ./windows as narrowing { Turn, Window }
 
 part proofs/packing
 
-pub type Outcome = found(List<Turn>) | impossible | cut_short
-
 // Keeps at most `width` partial agendas for each issue.
-pub fn search(widest: [Window], width: Int) -> Outcome {
+pub fn search(widest: [Window], width: Int) -> Answer<List<Turn>> {
   claim if result is :impossible { narrowing.allow_nothing(widest) }
 
   var windows = copy widest
@@ -34,7 +34,7 @@ fn finish(
   left: List<Size>,
   now: Int,
   edit progress: Progress,
-) -> Outcome {
+) -> Answer<List<Turn>> {
   proved require every it in ceilings { it.bounds(windows) }
   proved require left.all_distinct(at => at)
   proved require progress.is_true_of(windows)
