@@ -1,11 +1,10 @@
 // Which issues `--fit` takes, and why it leaves out the others. The turns are the old module's, but
 // an issue is only taken if it can be held with those that were taken before it.
 import ./agenda { Slot }
-import ./answer { Answer }
 import ./backlog { Backlog, Id, Issue }
-import ./feasibility
-import ./meeting { Meeting }
+import ./meeting
 import ./pauses
+import ./trial { cannot_be_held, try_holding }
 import ./widths { Width }
 
 pub type Reason =
@@ -26,15 +25,6 @@ pub data Choice {
 // A turn at which no agenda was found: how many issues had been taken, and what it would have
 // added.
 data Doubt { taken_count: Size, added: List<Issue> }
-
-// No valid agenda holds these issues, whatever others it has.
-pub spec fn cannot_be_held(backlog: Backlog, issues: [Issue]) -> Bool {
-  every larger: Meeting {
-    if agenda.includes(larger, backlog.start.minute, backlog.end.minute, backlog.experts, issues) {
-      agenda.is_impossible(larger)
-    }
-  }
-}
 
 pub spec fn is_real_clash(backlog: Backlog, left: LeftOut) -> Bool {
   left.reason is not :clash(others) or cannot_be_held(backlog, others + [left.issue])
@@ -164,26 +154,7 @@ pub fn Choice.find_missed(self, backlog: Backlog, slots: [Slot]) -> List<Slot>? 
 
 // Leaves the kept issues where they are in `slots`, and drops any others to make room.
 fn in_pauses(backlog: Backlog, slots: [Slot], kept: [Issue], added: [Issue]) -> List<Slot>? {
-  Backlog { start, end, experts, .. } = backlog
-  trial = Meeting { start: start.minute, end: end.minute, experts, issues: kept + added }
-  pauses.fill(trial, slots.filter(slot => kept.has(slot.issue)))
-}
-
-fn try_holding(backlog: Backlog, issues: List<Issue>, width: Width?) -> Answer<List<Slot>> {
-  claim if result is :impossible { cannot_be_held(backlog, issues) }
-
-  Backlog { start, end, experts, .. } = backlog
-  trial = Meeting { start: start.minute, end: end.minute, experts, issues }
-  prove every larger: Meeting {
-    if agenda.is_impossible(trial)
-        and agenda.includes(larger, start.minute, end.minute, experts, issues) {
-      agenda.is_impossible(larger)
-    }
-  } by {
-    agenda.more_issues_never_help(trial, larger)
-  }
-
-  feasibility.check(trial, widths.given_or_default(width, trial))
+  pauses.fill(trial.meeting_of(backlog, kept + added), slots.filter(slot => kept.has(slot.issue)))
 }
 
 // The issue can't be held with all of `others`. Drops each in turn, if that's still so without it.

@@ -1,9 +1,10 @@
-// One meeting: the issues that the old module selected, and the experts whom they need.
+// What a meeting is, and how the one to be held is selected by the old module.
 import ./backlog { Backlog, Expert, Id, Issue }
 import ./clock { Minute }
 import ./legacy { Entry, Legacy }
 
-// The issues are in the old order, by topic.
+// Issues that have to be held between two times. They may be the old module's selection, which
+// `select` gives, or any that `--fit` wants to try (trial.stet).
 pub data Meeting { start: Minute, end: Minute, experts: List<Expert>, issues: List<Issue> }
   where start + issues.sum(issue => issue.minutes) <= end,
     every at, issue in issues {
@@ -13,6 +14,8 @@ pub data Meeting { start: Minute, end: Minute, experts: List<Expert>, issues: Li
 // The old module's answer isn't a set of issues that the meeting could take up.
 pub data BadSelection {}
 
+// The issues are in the old order, by topic, and the only experts are those whom they need. The
+// report relies on both.
 pub fn select(backlog: Backlog) -> Meeting {
   claim if succeeds {
     result.start == backlog.start.minute and result.end == backlog.end.minute
