@@ -2,8 +2,8 @@
 // an issue is only taken if it can be held with those that were taken before it.
 import ./agenda { Slot }
 import ./backlog { Backlog, Id, Issue }
+import ./fallback { Fallback }
 import ./meeting
-import ./pauses
 import ./trial { cannot_be_held, try_holding }
 import ./widths { Width }
 
@@ -17,14 +17,9 @@ pub data LeftOut { issue: Issue, reason: Reason }
 
 pub data Choice {
   taken: List<Issue>,       // in the order in which they were taken
-  slots: List<Slot>,        // a valid agenda that holds them all
   left_out: List<LeftOut>,  // in the order of their turns
-  doubts: List<Doubt>,      // in the same order
+  fallback: Fallback,
 }
-
-// A turn at which no agenda was found: how many issues had been taken, and what it would have
-// added.
-data Doubt { taken_count: Size, added: List<Issue> }
 
 pub spec fn is_real_clash(backlog: Backlog, left: LeftOut) -> Bool {
   left.reason is not :clash(others) or cannot_be_held(backlog, others + [left.issue])
@@ -41,9 +36,8 @@ pub spec fn lists_open_issues_once(backlog: Backlog, left_out: [LeftOut]) -> Boo
   }) and (not backlog.issues.all_distinct(it => it.id) or left_out.all_distinct(it => it.issue.id))
 }
 
-// `known` is a valid agenda, or empty. No search is needed for as long as the turns keep to its
-// issues, so none can be cut short.
-pub fn choose(backlog: Backlog, width: Width?, known: List<Slot>) -> Choice {
+// `known` is any valid agenda that has been found already. Its issues need no search.
+pub fn choose(backlog: Backlog, width: Width?, known: List<Slot>? = none) -> Choice {
   claim every left in result.left_out { is_real_clash(backlog, left) }
   claim lists_open_issues_once(backlog, result.left_out)
   claim every issue in backlog.issues {
@@ -53,7 +47,7 @@ pub fn choose(backlog: Backlog, width: Width?, known: List<Slot>) -> Choice {
   }
 
   by_id = Map.of(backlog.issues, issue => (issue.id, issue))
-  var choice = Choice { taken: [], slots: known, left_out: [], doubts: [] }
+  var choice = Choice { taken: [], left_out: [], fallback: Fallback(known) }
   turns = in_turn(backlog)
   for done, issue in turns {
     invariant every left in choice.left_out { is_real_clash(backlog, left) }
@@ -113,48 +107,29 @@ fn Choice.give_turn(
     every other in others { @taken.has(other) or issue.vote_on == other.id }
   }
 
-  var brought = List<Issue>()
-  if @missing_discussion(issue, by_id) is some(id) {
-    if by_id.get(id) is not some(discussion) or discussion.status != :open { return :needs(id) }
-    brought.push(discussion)
-  }
-
+  brought = @brought_by(issue, by_id) catch reason { return reason }
   added = brought + [issue]
+  if not @has_time_for(backlog, added) { return :no_time }
+
+  match @fallback.try_adding(backlog, @taken, added, width) {
+    :found(_) => @taken += added
+    :impossible => return :clash(fewest_in_clash(backlog, issue, @taken + brought, width))
+    :cut_short => return :not_found
+  }
+
+  none
+}
+
+// A vote brings its missing discussion along, and fails if that isn't open.
+fn Choice.brought_by(self, issue: Issue, by_id: Map<Id, Issue>) -> List<Issue> {
+  id = @missing_discussion(issue, by_id) else return []
+  if by_id.get(id) is not some(discussion) or discussion.status != :open { fail Reason.needs(id) }
+  [discussion]
+}
+
+fn Choice.has_time_for(self, backlog: Backlog, added: [Issue]) -> Bool {
   minutes = @taken.sum(it => it.minutes) + added.sum(it => it.minutes)
-  if backlog.start.minute + minutes > backlog.end.minute { return :no_time }
-
-  if not added.all(it => @slots.any(slot => slot.issue == it)) {
-    @slots = match try_holding(backlog, @taken + added, width) {
-      :found(slots) => slots
-      :impossible => return :clash(fewest_in_clash(backlog, issue, @taken + brought, width))
-      :cut_short => in_pauses(backlog, @slots, @taken, added) else {
-        @doubts.push(Doubt { taken_count: @taken.size, added })
-        return :not_found
-      }
-    }
-  }
-
-  @taken += added
-  none
-}
-
-// `slots` is any valid agenda of the issues that were taken. It may show that one which was left
-// out can be held after all, in a pause or in place of later ones. Returns an agenda for the first
-// such issue and those that were taken before it.
-pub fn Choice.find_missed(self, backlog: Backlog, slots: [Slot]) -> List<Slot>? {
-  for doubt in @doubts {
-    if doubt.added.all(issue => @has_taken(issue)) { continue }
-    if in_pauses(backlog, slots, @taken[..doubt.taken_count], doubt.added) is some(found) {
-      return found
-    }
-  }
-
-  none
-}
-
-// Leaves the kept issues where they are in `slots`, and drops any others to make room.
-fn in_pauses(backlog: Backlog, slots: [Slot], kept: [Issue], added: [Issue]) -> List<Slot>? {
-  pauses.fill(trial.meeting_of(backlog, kept + added), slots.filter(slot => kept.has(slot.issue)))
+  backlog.start.minute + minutes <= backlog.end.minute
 }
 
 // The issue can't be held with all of `others`. Drops each in turn, if that's still so without it.

@@ -21,7 +21,7 @@ fn summary(choice: Choice) -> List<Text> {
 }
 
 fn chosen(experts: List<Expert>, issues: List<Issue>, width: Width? = none) -> List<Text> {
-  summary(choose(an_hour(experts, issues), width, known: []))
+  summary(choose(an_hour(experts, issues), width))
 }
 
 test "an issue that can't be held leaves its minutes for later ones" {
@@ -79,10 +79,10 @@ fn with_gaps() -> Backlog {
 }
 
 test "an issue whose search is cut short is left out as not found, unless an agenda is known" {
-  expect summary(choose(with_gaps(), 1, known: [])) == ["#1 #2 #3 #4 #5 #7", "#6 not found"]
-  whole = choose(with_gaps(), none, known: [])
+  expect summary(choose(with_gaps(), 1)) == ["#1 #2 #3 #4 #5 #7", "#6 not found"]
+  whole = choose(with_gaps(), none)
   expect summary(whole) == ["#1 #2 #3 #4 #5 #6", "#7 no time"]
-  expect choose(with_gaps(), 1, known: whole.slots) == whole
+  expect choose(with_gaps(), 1, known: whole.fallback.slots) == whole
 }
 
 test "a discussion whose own search was cut short isn't listed if a vote then brings it along" {
@@ -93,15 +93,15 @@ test "a discussion whose own search was cut short isn't listed if a vote then br
     end: Time { minute: 25 },
   }
 
-  choice = choose(backlog, 1, known: [])
-  expect choice.doubts.size == 1 and summary(choice) == ["#1 #2 #3 #4 #5 #6 #7"]
+  choice = choose(backlog, 1)
+  expect choice.fallback.doubts.size == 1 and summary(choice) == ["#1 #2 #3 #4 #5 #6 #7"]
 }
 
 test "the issues and the reasons are the model's" {
   var kinds = Map<Text, Int>()
   for seed in 0..1000 {
     backlog = model.random_backlog(u64(seed), issue_count: 1 + seed % 10)
-    choice = choose(backlog, none, known: [])
+    choice = choose(backlog, none)
     expect (choice.taken, choice.left_out) == model.fit(backlog)
     for left in choice.left_out {
       kinds.increment(match left.reason {
@@ -119,7 +119,7 @@ test "with fixed times too, the issues and the reasons are the model's" {
   var taken = 0, clashes = 0
   for seed in 0..1000 {
     backlog = model.announced_backlog(u64(seed), issue_count: 1 + seed % 10)
-    choice = choose(backlog, none, known: [])
+    choice = choose(backlog, none)
     expect (choice.taken, choice.left_out) == model.fit(backlog)
     taken += choice.taken.count(it => it.at is not none)
     clashes += choice.left_out.count(left => {
@@ -141,7 +141,7 @@ test "at any width, no issue is left out for the sake of one whose turn is later
 }
 
 fn early_left_out(backlog: Backlog, width: Width) -> List<Id> {
-  left_out = choose(backlog, width, known: []).left_out.map(left => left.issue)
+  left_out = choose(backlog, width).left_out.map(left => left.issue)
   left_out.filter(it => it.priority > 0).map(it => it.id)
 }
 
@@ -166,8 +166,8 @@ test "on a working day with guests and fixed times, no search for an agenda is c
       backlog.issues.push(issue(id, lengths[rng.below(lengths.size)], "Ana"))
     }
 
-    choice = choose(backlog, 1000, known: [])
-    expect (seed, choice.doubts.size) == (seed, 0)
+    choice = choose(backlog, 1000)
+    expect (seed, choice.fallback.doubts.size) == (seed, 0)
     clashes += choice.left_out.count(left => left.reason is :clash(_))
   }
 

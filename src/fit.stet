@@ -1,9 +1,8 @@
 // What `--fit` does: it defers the issues that can't be held, and plans the meeting as usual.
-import ./agenda { Slot }
 import ./backlog { Backlog, Issue }
 import ./choice as choices { Choice, LeftOut }
-import ./feasibility
-import ./meeting { BadSelection, Meeting }
+import ./fallback as fallbacks
+import ./meeting { BadSelection }
 import ./plan { Plan }
 import ./widths { Width }
 
@@ -31,34 +30,17 @@ pub fn make(backlog: Backlog, width: Width?) -> Fitted {
     every slot in result.plan.slots { backlog.issues.has(slot.issue) }
   }
 
-  // If a search was cut short, the agenda to be printed may turn out to have room for its issue,
-  // and the turns are given again with that known. This ends, since the first turn that goes
-  // otherwise takes an issue that was left out.
-  var known = usual_agenda(meeting.select(backlog), width)
+  // This only goes round again if a search was cut short. fallback.stet says why, and why it ends.
+  var known = fallbacks.usual_agenda(meeting.select(backlog), width)
   loop {
-    choice = choices.choose(backlog, width, known)
-    Choice { taken, slots, left_out, .. } = choice
-
+    Choice { taken, left_out, fallback } = choices.choose(backlog, width, known)
     selected = meeting.select(deferring(backlog, left_out))
     if not taken.all(issue => selected.issues.has(issue)) { fail BadSelection {} }
-    own_slots = slots.filter(slot => taken.has(slot.issue))
-    chosen = plan.make_or_keep(selected, widths.given_or_default(width, selected), own_slots)
     prove every issue in selected.issues { backlog.issues.has(issue) }
-    known = choice.find_missed(backlog, chosen.slots) else return Fitted { plan: chosen, left_out }
-  }
-}
+    planned = fallback.plan_for(selected, taken, width)
 
-// A meeting that gets an agenda without `--fit` has to keep all of its issues. Either search can be
-// cut short where the other isn't, so this only returns no slots if neither finds an agenda.
-fn usual_agenda(selected: Meeting, given_width: Width?) -> List<Slot> {
-  width = widths.given_or_default(given_width, selected)
-  match feasibility.check(selected, width) {
-    :found(slots) => slots
-    :impossible => []
-    :cut_short => {
-      usual = plan.make(selected, width) catch _ { return [] }
-      usual.slots
-    }
+    known = fallback.find_missed(backlog, taken, planned.slots)
+    if known is none { return Fitted { plan: planned, left_out } }
   }
 }
 

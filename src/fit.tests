@@ -4,6 +4,7 @@ import ./clock { Time }
 import ./legacy { Legacy }
 import ./model
 import ./samples { expert, issue }
+import ./feasibility
 
 fn usual_plan(backlog: Backlog, width: Width) -> Plan? {
   selected = meeting.select(backlog)

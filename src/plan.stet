@@ -63,15 +63,15 @@ pub fn make(meeting: Meeting, width: Width) -> Plan {
   Plan { meeting, slots, by_topic, is_least: is_complete or nobody_waits(meeting, slots) }
 }
 
-// For a meeting that's known to have a valid agenda, which is used if the search finds none.
-pub fn make_or_keep(meeting: Meeting, width: Width, known: List<Slot>) -> Plan {
+// For a meeting that `make` refused, though an agenda is known for it. The old agenda is then
+// invalid, so the known one needn't have less waiting.
+pub fn without_search(meeting: Meeting, known: List<Slot>) -> Plan {
+  proved require not agenda.is_valid(meeting, agenda.by_topic(meeting))
   claim result.meeting == meeting
 
-  make(meeting, width) catch _ {
-    agenda.assert_valid(meeting, known, "the choice of issues")
-    by_topic = agenda.by_topic(meeting)
-    Plan { meeting, slots: known, by_topic, is_least: nobody_waits(meeting, known) }
-  }
+  agenda.assert_valid(meeting, known, "the choice of issues")
+  by_topic = agenda.by_topic(meeting)
+  Plan { meeting, slots: known, by_topic, is_least: nobody_waits(meeting, known) }
 }
 
 fn nobody_waits(meeting: Meeting, slots: [Slot]) -> Bool {
