@@ -2,9 +2,9 @@
 // has. A plain run asks once, in plan.stet, to refuse an impossible meeting promptly. `--fit` asks
 // thousands of times, which the search for less waiting is far too slow for.
 //
-// This file turns the meeting into windows, and shares the width between two methods. The one in
-// splitting.stet is quick if the trouble is in a few issues, and the one in packing.stet if it's in
-// many that are alike.
+// This file placements the meeting into windows, and shares the width between two methods. The one
+// in splitting.stet is quick if the trouble is in a few issues, and the one in packing.stet if it's
+// in many that are alike.
 import ./agenda { Slot }
 import ./answer { Answer }
 import ./backlog { Issue }
@@ -13,14 +13,14 @@ import ./packing
 import ./problem { Problem }
 import ./splitting
 import ./widths { Width }
-import ./windows as narrowing { Turn, Window }
+import ./windows as narrowing { Placement, Window }
 
 pub fn check(meeting: Meeting, width: Width) -> Answer<List<Slot>> {
   claim if result is :found(slots) { agenda.is_valid(meeting, slots) }
   claim if result is :impossible { agenda.is_impossible(meeting) }
 
   match settle(windows_of(Problem(meeting)), width) {
-    :found(turns) => :found(timed(meeting, turns))
+    :found(placements) => :found(timed(meeting, placements))
     :impossible => :impossible
     :cut_short => :cut_short
   }
@@ -28,7 +28,7 @@ pub fn check(meeting: Meeting, width: Width) -> Answer<List<Slot>> {
 
 // One try settles most meetings. After that the two methods alternate, with more and more width, so
 // that little time is spent on the one that doesn't suit.
-fn settle(windows: [Window], width: Width) -> Answer<List<Turn>> {
+fn settle(windows: [Window], width: Width) -> Answer<List<Placement>> {
   claim if result is :impossible { narrowing.allow_nothing(windows) }
 
   first = splitting.search(windows, width: 1)
@@ -77,13 +77,13 @@ spec fn start_of(issue: Issue, slots: [Slot]) -> Int {
   slots[at].start
 }
 
-// It isn't proved that these turns make a valid agenda, so that's checked here.
-fn timed(meeting: Meeting, turns: [Turn]) -> List<Slot> {
+// It isn't proved that these placements make a valid agenda, so that's checked here.
+fn timed(meeting: Meeting, placements: [Placement]) -> List<Slot> {
   claim agenda.is_valid(meeting, result)
 
-  slots = turns.map(turn => {
-    issue = meeting.issues[turn.at]
-    Slot { issue, start: turn.end - issue.minutes, end: turn.end }
+  slots = placements.map(placement => {
+    issue = meeting.issues[placement.at]
+    Slot { issue, start: placement.end - issue.minutes, end: placement.end }
   })
 
   agenda.assert_valid(meeting, slots, "the quick search")

@@ -69,7 +69,7 @@ test "splitting and packing each give the model's answer" {
     if not is_possible { impossible += 1 }
     for answer in [splitting.search(windows, 100_000), packing.search(windows, 100_000)] {
       match answer {
-        :found(turns) => expect agenda.find_fault(meeting, timed(meeting, turns)) is none
+        :found(placements) => expect agenda.find_fault(meeting, timed(meeting, placements)) is none
         :impossible | :cut_short => expect answer is :impossible and not is_possible
       }
     }

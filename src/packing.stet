@@ -4,12 +4,12 @@
 // stuck.
 import ./answer { Answer }
 import ./ceiling { Ceiling }
-import ./windows as narrowing { Turn, Window }
+import ./windows as narrowing { Placement, Window }
 
 part proofs/packing
 
 // Keeps at most `width` partial agendas for each issue.
-pub fn search(widest: [Window], width: Int) -> Answer<List<Turn>> {
+pub fn search(widest: [Window], width: Int) -> Answer<List<Placement>> {
   claim if result is :impossible { narrowing.allow_nothing(widest) }
 
   var windows = copy widest
@@ -34,7 +34,7 @@ fn finish(
   left: List<Size>,
   now: Int,
   edit progress: Progress,
-) -> Answer<List<Turn>> {
+) -> Answer<List<Placement>> {
   proved require every it in ceilings { it.bounds(windows) }
   proved require left.all_distinct(at => at)
   proved require progress.is_true_of(windows)
@@ -71,7 +71,7 @@ fn finish(
 
     end = max(now, windows[at].from) + windows[at].minutes
     match finish(windows, ceilings, left.filter(it => it != at), end, edit progress) {
-      :found(turns) => return :found([Turn { at, end }] + turns)
+      :found(placements) => return :found([Placement { at, end }] + placements)
       :impossible => tried.push(at)
       :cut_short => return :cut_short
     }

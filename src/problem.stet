@@ -2,7 +2,7 @@
 import bitset { BitSet }
 import ./backlog { Expert, Id, Issue }
 import ./clock { Length, Minute }
-import ./course { Course, Turn }
+import ./course { Course, Leg }
 import ./limits { Overbooking }
 import ./meeting { Meeting }
 import ./sums
@@ -179,8 +179,8 @@ pub data Outlook {
   resume_by: Int,        // If the rest starts after this, some item will miss its deadline.
 }
 
-// The turns are a way to hold just the items that haven't been held, from `now` on.
-pub spec fn Problem.can_finish(self, held: BitSet, now: Int, left: [Turn]) -> Bool {
+// The legs are a way to hold just the items that haven't been held, from `now` on.
+pub spec fn Problem.can_finish(self, held: BitSet, now: Int, left: [Leg]) -> Bool {
   course.can_follow(self, now, left)
     and every at in 0..@items.size { held.has(at) != course.is_left(at, left) }
 }
@@ -193,7 +193,7 @@ pub spec fn Problem.has_outlook(self, held: BitSet, outlook: Outlook) -> Bool {
   }
 }
 
-pub spec fn Problem.foresees(self, outlook: Outlook, now: Int, left: [Turn]) -> Bool {
+pub spec fn Problem.foresees(self, outlook: Outlook, now: Int, left: [Leg]) -> Bool {
   (every expert in 0..@expert_count {
     outlook.present.has(expert) == course.is_present(self, expert, left)
   })
@@ -203,10 +203,10 @@ pub spec fn Problem.foresees(self, outlook: Outlook, now: Int, left: [Turn]) -> 
     and outlook.least_to_come <= course.waiting_to_come(self, now, left)
 }
 
-pub spec fn is_last_arrival(time: Int, start: Int, left: [Turn]) -> Bool {
+pub spec fn is_last_arrival(time: Int, start: Int, left: [Leg]) -> Bool {
   start <= time
-    and (every turn in left { turn.item.earliest_start <= time })
-    and (time == start or any turn in left { turn.item.earliest_start == time })
+    and (every leg in left { leg.item.earliest_start <= time })
+    and (time == start or any leg in left { leg.item.earliest_start == time })
 }
 
 pub fn Problem.outlook(self, held: BitSet) -> Outlook {

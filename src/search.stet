@@ -262,7 +262,7 @@ fn Rivals.follow(
 
   next = next_item(problem.items[at], @outlook)
   for done, draft in drafts {
-    // Whatever course an earlier draft matched, this set matches a turn later.
+    // Whatever course an earlier draft matched, this set matches a leg later.
     invariant @follows_drafts(problem, shorter, done, at, to_beat)
 
     spec before = self

@@ -3,10 +3,10 @@
 // that issue earlier and once with it later. This is Carlier's method for scheduling one machine.
 import random
 import ./answer { Answer }
-import ./windows as narrowing { Turn, Window }
+import ./windows as narrowing { Placement, Window }
 
 // Tries at most `width` sets of windows.
-pub fn search(widest: [Window], width: Int) -> Answer<List<Turn>> {
+pub fn search(widest: [Window], width: Int) -> Answer<List<Placement>> {
   claim if result is :impossible { narrowing.allow_nothing(widest) }
 
   var untried: List<List<Window>> = [copy widest]
@@ -21,10 +21,10 @@ pub fn search(widest: [Window], width: Int) -> Answer<List<Turn>> {
       continue
     }
 
-    turns = most_urgent_first(windows)
-    late = turns.find_where(turn => turn.end > windows[turn.at].until) else return :found(turns)
+    placements = most_urgent_first(windows)
+    late = placements.find_where(it => it.end > windows[it.at].until) else return :found(placements)
 
-    untried.append(split(windows, obstacle(windows, turns[..late + 1])))
+    untried.append(split(windows, obstacle(windows, placements[..late + 1])))
   }
 
   if untried.is_empty() { :impossible } else { :cut_short }
@@ -40,35 +40,35 @@ spec fn cover(options: [List<Window>], windows: [Window]) -> Bool {
 }
 
 // In narrowed windows a discussion is ready sooner than its vote and is more urgent, so it's first.
-fn most_urgent_first(windows: [Window]) -> List<Turn> {
-  var left = narrowing.by_urgency(windows), turns = List<Turn>(), now = 0
+fn most_urgent_first(windows: [Window]) -> List<Placement> {
+  var left = narrowing.by_urgency(windows), placements = List<Placement>(), now = 0
   while left.min_by(at => windows[at].from) is some(first_ready) {
     now = max(now, windows[first_ready].from)
     next = left.find_where(at => windows[at].from <= now) else panic("one is ready by now")
     at = left.remove(next)
     now += windows[at].minutes
-    turns.push(Turn { at, end: now })
+    placements.push(Placement { at, end: now })
   }
 
-  turns
+  placements
 }
 
-// The last of these turns ends too late. Returns the nearest one before it that's less urgent, with
-// the time by which that would have had to end.
-fn obstacle(windows: [Window], turns: [Turn]) -> Turn {
-  late = turns[turns.size - 1]
+// The last of these placements ends too late. Returns the nearest one before it that's less urgent,
+// with the time by which that would have had to end.
+fn obstacle(windows: [Window], placements: [Placement]) -> Placement {
+  late = placements[placements.size - 1]
   deadline = windows[late.at].until
-  found = turns.last_where(turn => windows[turn.at].until > deadline)
+  found = placements.last_where(it => windows[it.at].until > deadline)
     else panic("narrowing finds any issues that are too long for the time that they share")
-  Turn { at: found.at, end: found.end - (late.end - deadline) }
+  Placement { at: found.at, end: found.end - (late.end - deadline) }
 }
 
 // Either the issue ends by that time, or it ends after it.
-fn split(windows: [Window], turn: Turn) -> List<List<Window>> {
+fn split(windows: [Window], limit: Placement) -> List<List<Window>> {
   claim cover(result, windows)
 
   var earlier = copy windows, later = copy windows
-  earlier[turn.at].until = turn.end
-  later[turn.at].from = turn.end + 1 - windows[turn.at].minutes
+  earlier[limit.at].until = limit.end
+  later[limit.at].from = limit.end + 1 - windows[limit.at].minutes
   [later, earlier]
 }

@@ -41,7 +41,7 @@ pub spec fn allow_nothing(windows: [Window]) -> Bool {
 }
 
 // A window's position, and when its issue ends.
-pub data Turn { at: Size, end: Int }
+pub data Placement { at: Size, end: Int }
 
 // The windows' positions, by when they close. Short issues are last, as they can fill gaps later.
 pub fn by_urgency(windows: [Window]) -> List<Size> {

@@ -1,7 +1,7 @@
 // Why `least_to_come` is never more than the waiting that's to come.
 //
 // When the smallest shares go first, each two experts add the smaller of their shares to the stays.
-// That form needs no sorting, so it can be followed as the turns are added, from the last one back.
+// That form needs no sorting, so it can be followed as the legs are added, from the last one back.
 // An item adds to a pair only if it needs both of them, or needs one while the other waits.
 part of problem
 
@@ -134,14 +134,14 @@ spec fn own_time(item: Item, present: BitSet) -> Int {
   if sharers == 0 { 0 } else { item.minutes * parts_per_minute * (sharers + 1) / 2 }
 }
 
-spec fn total_share(left: [Turn], present: BitSet, expert: Int) -> Int {
+spec fn total_share(left: [Leg], present: BitSet, expert: Int) -> Int {
   claim result >= 0
   claim result == 0 or (is_among(present, expert) and course.is_needed(expert, left))
 
-  left.sum(turn => share_of(turn.item, present, expert))
+  left.sum(leg => share_of(leg.item, present, expert))
 }
 
-spec fn have_joined(problem: Problem, present: BitSet, left: [Turn]) -> Bool {
+spec fn have_joined(problem: Problem, present: BitSet, left: [Leg]) -> Bool {
   every expert in 0..problem.expert_count {
     if present.has(expert) { course.has_joined(problem, expert, left) }
   }
@@ -155,12 +155,12 @@ proof fn rise_is_paid_for(item: Item, present: BitSet, idle: Int) {
     <= 2 * (own_time(item, present) + parts_per_minute * idle * item.minutes)
 }
 
-proof fn bounds_the_turns(problem: Problem, present: BitSet, now: Int, left: [Turn]) {
+proof fn bounds_the_legs(problem: Problem, present: BitSet, now: Int, left: [Leg]) {
   require course.can_follow(problem, now, left), have_joined(problem, present, left)
 
   spec experts = range_list(0, problem.expert_count)
   claim twice_stays(experts, expert => total_share(left, present, expert))
-    <= 2 * left.sum(turn => own_time(turn.item, present))
+    <= 2 * left.sum(leg => own_time(leg.item, present))
       + 2 * parts_per_minute * course.waiting_to_come(problem, now, left)
 
   decreases left.size
@@ -169,7 +169,7 @@ proof fn bounds_the_turns(problem: Problem, present: BitSet, now: Int, left: [Tu
     item = left[0].item
     later = left[1..]
     prove have_joined(problem, present, later)
-    bounds_the_turns(problem, present, left[0].end(), later)
+    bounds_the_legs(problem, present, left[0].end(), later)
     stays_rise_slowly(
       experts,
       expert => total_share(later, present, expert),
@@ -187,7 +187,7 @@ proof fn bounds_the_turns(problem: Problem, present: BitSet, now: Int, left: [Tu
   }
 }
 
-// The code adds these up by position, where the lemmas above go by turn.
+// The code adds these up by position, where the lemmas above go by leg.
 
 spec fn share_left(problem: Problem, held: BitSet, present: BitSet, at: Int, expert: Int) -> Int {
   claim result >= 0
@@ -220,16 +220,16 @@ spec fn are_shares(
   }
 }
 
-proof fn sum_by_turn(problem: Problem, held: BitSet, rest: Course, weight: fn(Int) -> Int) {
+proof fn sum_by_leg(problem: Problem, held: BitSet, rest: Course, weight: fn(Int) -> Int) {
   require problem.can_finish(held, rest.now, rest.left)
   require every at in 0..problem.items.size {
     if held.has(at) { weight(at) == 0 }
   }
 
-  claim range_list(0, problem.items.size).sum(weight) == rest.left.sum(turn => weight(turn.at))
+  claim range_list(0, problem.items.size).sum(weight) == rest.left.sum(leg => weight(leg.at))
 
   all = range_list(0, problem.items.size)
-  positions = rest.left.map(turn => turn.at)
+  positions = rest.left.map(leg => leg.at)
   prove every at in positions { all[at] == at }
   sums.sum_of_some(all, at => at, positions, weight)
   prove every at in all { positions.has(at) == course.is_left(at, rest.left) }
@@ -249,18 +249,18 @@ proof fn bounds_the_rest(
       + 2 * parts_per_minute * course.waiting_to_come(problem, rest.now, rest.left)
 
   left = rest.left
-  prove every turn in left { course.is_left(turn.at, left) and not held.has(turn.at) }
+  prove every leg in left { course.is_left(leg.at, left) and not held.has(leg.at) }
   prove every expert in 0..shares.size { shares[expert] == total_share(left, present, expert) } by {
-    sum_by_turn(problem, held, rest, at => share_left(problem, held, present, at, expert))
+    sum_by_leg(problem, held, rest, at => share_left(problem, held, present, at, expert))
   }
 
-  sum_by_turn(problem, held, rest, at => own_time_left(problem, held, present, at))
-  prove left.sum(turn => own_time_left(problem, held, present, turn.at))
-    == left.sum(turn => own_time(turn.item, present))
+  sum_by_leg(problem, held, rest, at => own_time_left(problem, held, present, at))
+  prove left.sum(leg => own_time_left(problem, held, present, leg.at))
+    == left.sum(leg => own_time(leg.item, present))
   only_shares_count(
     range_list(0, problem.expert_count),
     expert => total_share(left, present, expert),
     shares,
   )
-  bounds_the_turns(problem, present, rest.now, left)
+  bounds_the_legs(problem, present, rest.now, left)
 }

@@ -18,14 +18,14 @@ spec fn has_experts_of(
   }
 }
 
-proof fn visits_every_turn(problem: Problem, held: BitSet, rest: Course) {
+proof fn visits_every_leg(problem: Problem, held: BitSet, rest: Course) {
   require problem.can_finish(held, rest.now, rest.left)
-  claim every turn in rest.left {
-    any at in problem.by_deadline { not held.has(at) and problem.items[at] == turn.item }
+  claim every leg in rest.left {
+    any at in problem.by_deadline { not held.has(at) and problem.items[at] == leg.item }
   }
 
-  prove every turn in rest.left {
-    course.is_left(turn.at, rest.left) and problem.by_deadline.has(Size(turn.at))
+  prove every leg in rest.left {
+    course.is_left(leg.at, rest.left) and problem.by_deadline.has(Size(leg.at))
   }
 }
 
@@ -52,7 +52,7 @@ proof fn finds_who_is_present(
 
   claim outlook.present_count == course.present_count(problem, rest.left)
 
-  visits_every_turn(problem, held, rest)
+  visits_every_leg(problem, held, rest)
   prove every expert in 0..problem.expert_count {
     joined.has(expert) == course.has_joined(problem, expert, rest.left)
   }
@@ -79,7 +79,7 @@ proof fn finds_last_arrival(problem: Problem, held: BitSet, rest: Course, time: 
   require is_latest_start(time, problem, held, problem.by_deadline.size)
   claim is_last_arrival(time, problem.start, rest.left)
 
-  visits_every_turn(problem, held, rest)
+  visits_every_leg(problem, held, rest)
 }
 
 spec fn minutes_left_of(problem: Problem, held: BitSet, at: Int) -> Int {
@@ -131,28 +131,24 @@ proof fn due_items_fit(problem: Problem, held: BitSet, rest: Course, last: Int) 
     at < problem.items.size and problem.items[at].latest_end <= until
   }
 
-  sums.sum_of_some(rest.left, turn => turn.at, due, at => minutes_left_of(problem, held, at))
+  sums.sum_of_some(rest.left, leg => leg.at, due, at => minutes_left_of(problem, held, at))
   sum_le(
     rest.left,
-    turn => if any at in due { at == turn.at } {
-      minutes_left_of(problem, held, turn.at)
-    } else {
-      0
-    },
-    turn => minutes_by(turn, until),
+    leg => if any at in due { at == leg.at } { minutes_left_of(problem, held, leg.at) } else { 0 },
+    leg => minutes_by(leg, until),
   )
-  turns_fit(problem, rest.now, rest.left, until)
+  legs_fit(problem, rest.now, rest.left, until)
   prove rest.now <= until
 }
 
-spec fn minutes_by(turn: Turn, until: Int) -> Int {
-  if turn.end() <= until { turn.item.minutes } else { 0 }
+spec fn minutes_by(leg: Leg, until: Int) -> Int {
+  if leg.end() <= until { leg.item.minutes } else { 0 }
 }
 
-proof fn turns_fit(problem: Problem, now: Int, left: [Turn], until: Int) {
+proof fn legs_fit(problem: Problem, now: Int, left: [Leg], until: Int) {
   require course.can_follow(problem, now, left)
-  claim left.sum(turn => minutes_by(turn, until)) <= max(until - now, 0)
+  claim left.sum(leg => minutes_by(leg, until)) <= max(until - now, 0)
   decreases left.size
 
-  if left.size > 0 { turns_fit(problem, left[0].end(), left[1..], until) }
+  if left.size > 0 { legs_fit(problem, left[0].end(), left[1..], until) }
 }

@@ -1,5 +1,5 @@
 // Why a complete search misses nothing. Take any course with less waiting than the search has to
-// beat. After each of its turns, some draft has held the same items, and is as good.
+// beat. After each of its legs, some draft has held the same items, and is as good.
 part of search
 
 spec fn Rivals.has_one_attendance(self) -> Bool {
@@ -46,12 +46,12 @@ spec fn is_under(waiting: Int, to_beat: Int?) -> Bool {
   to_beat is not some(limit) or waiting < limit
 }
 
-// The course has turns left, and will end with less waiting than the search has to beat.
+// The course has legs left, and will end with less waiting than the search has to beat.
 spec fn is_wanted(problem: Problem, rest: Course, to_beat: Int?) -> Bool {
   rest.left.size > 0 and is_under(rest.total(problem), to_beat)
 }
 
-// Each wanted course that one layer keeps, the next keeps too, a turn later.
+// Each wanted course that one layer keeps, the next keeps too, a leg later.
 spec fn carries_on(problem: Problem, layer: [Rivals], longer: [Rivals], to_beat: Int?) -> Bool {
   every rest: Course {
     if is_wanted(problem, rest, to_beat) and is_kept(problem, layer, rest) {
@@ -167,14 +167,14 @@ proof fn one_way_keeps_up(
     way is some(partial) and partial.matches(later.now, later.waiting, target.outlook.last_arrival)
   }
 
-  turn = rest.left[0]
+  leg = rest.left[0]
   can_finish_later(problem, shorter.held, target.held, rest)
 
-  counts_the_idle(problem, turn.at, target.outlook, later)
+  counts_the_idle(problem, leg.at, target.outlook, later)
   prove later.waiting
-    == rest.waiting + draft.present * (turn.start - rest.now) + next.idle * next.minutes
+    == rest.waiting + draft.present * (leg.start - rest.now) + next.idle * next.minutes
   partials.one_way_matches(
-    draft, shorter.outlook.last_arrival, rest.now, rest.waiting, next, turn.start, ways,
+    draft, shorter.outlook.last_arrival, rest.now, rest.waiting, next, leg.start, ways,
   )
 }
 
@@ -260,18 +260,18 @@ proof fn goes_on_with_one_more(
   }
 }
 
-spec fn after_turns(problem: Problem, whole: Course, done: Int) -> Course {
+spec fn after_legs(problem: Problem, whole: Course, done: Int) -> Course {
   claim result.total(problem) == whole.total(problem)
   claim if 0 <= done <= whole.left.size { result.left.size == whole.left.size - done }
 
-  if done <= 0 { whole } else { after_turns(problem, whole, done - 1).advanced(problem) }
+  if done <= 0 { whole } else { after_legs(problem, whole, done - 1).advanced(problem) }
 }
 
-// The layer keeps every course that's under the limit, once `done` of its turns are over.
+// The layer keeps every course that's under the limit, once `done` of its legs are over.
 spec fn keeps_all(problem: Problem, layer: [Rivals], done: Int, to_beat: Int?) -> Bool {
   every whole: Course {
     if whole.is_whole(problem) and is_under(whole.total(problem), to_beat) {
-      is_kept(problem, layer, after_turns(problem, whole, done))
+      is_kept(problem, layer, after_legs(problem, whole, done))
     }
   }
 }
