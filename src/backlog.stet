@@ -64,7 +64,7 @@ pub fn parse(source: [u8]) -> Backlog {
   backlog = json.decode_strict<Backlog>(source)
   refuse_null_times(source)
   check_experts(backlog)
-  check_votes(backlog.issues)
+  check_issue_numbers(backlog.issues)
   backlog
 }
 
@@ -99,7 +99,8 @@ fn check_experts(backlog: Backlog) {
   }
 }
 
-fn check_votes(issues: [Issue]) {
+// No two issues may have one number, and a vote has to give the number of a discussion.
+fn check_issue_numbers(issues: [Issue]) {
   claim if succeeds { issues.all_distinct(issue => issue.id) }
 
   var is_vote = Map<Id, Bool>()

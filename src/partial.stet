@@ -1,8 +1,8 @@
 // What the search needs to know of a partial agenda, and when one clearly beats another.
 //
-// Ending early isn't always best. If an expert arrives late, there has to be a pause somewhere, and
-// it's cheapest where the fewest people wait through it. So a partial agenda stands for a range of
-// ends, which it reaches by stretching one of its pauses.
+// Ending early isn't always best. An issue isn't ready until its experts have arrived and any fixed
+// time has come. If that calls for a pause, it's cheapest where the fewest people wait through it.
+// So a partial agenda stands for a range of ends, which it reaches by stretching one of its pauses.
 import ./clock { Length, Minute }
 
 pub data Partial {
@@ -24,23 +24,24 @@ pub fn Partial.waiting_until(self, start: Minute) -> Int {
 }
 
 // Whether this is as good as a real agenda of the same issues, which has `waiting` at `now`. It can
-// go on with no more waiting, either then or at an earlier time when everyone has arrived.
-pub spec fn Partial.matches(self, now: Int, waiting: Int, last_arrival: Int) -> Bool {
+// go on with no more waiting, either then or at an earlier time when every issue that's left is
+// ready.
+pub spec fn Partial.matches(self, now: Int, waiting: Int, all_ready_at: Int) -> Bool {
   claim if result { @waiting <= waiting }
 
-  @end <= now and cost(self, min(now, max(@end, last_arrival))) <= waiting
+  @end <= now and cost(self, min(now, max(@end, all_ready_at))) <= waiting
 }
 
-// Compares two partial agendas that have held the same issues. From `last_arrival` on, no issue
+// Compares two partial agendas that have held the same issues. From `all_ready_at` on, no issue
 // that's left is held up by a fixed time or by an expert who hasn't arrived, so there's no need to
 // pause past it.
-pub fn Partial.beats(self, other: Partial, last_arrival: Minute) -> Bool {
+pub fn Partial.beats(self, other: Partial, all_ready_at: Minute) -> Bool {
   require @present == other.present
-  require other.latest_end <= max(other.end, last_arrival)
-  claim if result { @outdoes(other, last_arrival) }
+  require other.latest_end <= max(other.end, all_ready_at)
+  claim if result { @outdoes(other, all_ready_at) }
 
   if @end > other.end { return false }
-  enough = max(@end, last_arrival)
+  enough = max(@end, all_ready_at)
   prove every start: Minute {
     if start >= other.end and is_ahead_at_both_ends(self, other, enough) {
       cost(self, min(start, enough)) <= cost(other, start)
@@ -57,22 +58,22 @@ pub fn Partial.beats(self, other: Partial, last_arrival: Minute) -> Bool {
 pub proof fn winner_matches_too(
   winner: Partial,
   loser: Partial,
-  last_arrival: Minute,
+  all_ready_at: Minute,
   now: Int,
   waiting: Int,
 ) {
-  require winner.outdoes(loser, last_arrival), loser.matches(now, waiting, last_arrival)
+  require winner.outdoes(loser, all_ready_at), loser.matches(now, waiting, all_ready_at)
 
-  about winner.outdoes(loser, last_arrival), loser.matches(now, waiting, last_arrival)
-  claim winner.matches(now, waiting, last_arrival)
+  about winner.outdoes(loser, all_ready_at), loser.matches(now, waiting, all_ready_at)
+  claim winner.matches(now, waiting, all_ready_at)
 }
 
 // Whenever the loser could start its next item, the winner can start it with no more waiting,
-// either then or at an earlier time when everyone has arrived.
-pub spec fn Partial.outdoes(self, loser: Partial, last_arrival: Int) -> Bool {
+// either then or at an earlier time when every issue that's left is ready.
+pub spec fn Partial.outdoes(self, loser: Partial, all_ready_at: Int) -> Bool {
   @end <= loser.end and every start: Minute {
     if start >= loser.end {
-      cost(self, min(start, max(@end, last_arrival))) <= cost(loser, start)
+      cost(self, min(start, max(@end, all_ready_at))) <= cost(loser, start)
     }
   }
 }
@@ -121,7 +122,7 @@ pub data Next {
   latest_end: Int,
   idle: Size,            // how many experts wait through it
   present: Size,         // how many can't leave after it
-  last_arrival: Minute,  // for the issues that are left after it
+  all_ready_at: Minute,  // for the issues that are left after it
 }
 
 // The two ways to add an item: by stretching the earlier pause, and by a new one.
@@ -158,29 +159,29 @@ pub spec fn are_all_ways(before: Partial, next: Next, ways: [Partial?]) -> Bool 
 
 spec fn matches_start(before: Partial, next: Next, start: Int, longer: Partial) -> Bool {
   waiting = cost(before, start) + next.idle * next.minutes
-  longer.matches(start + next.minutes, waiting, next.last_arrival)
+  longer.matches(start + next.minutes, waiting, next.all_ready_at)
 }
 
 // If a partial agenda matches a real one, then one of its ways matches that after the next item.
 pub proof fn one_way_matches(
   before: Partial,
-  last_arrival: Int,
+  all_ready_at: Int,
   now: Int,
   waiting: Int,
   next: Next,
   start: Int,
   ways: [Partial?],
 ) {
-  require before.matches(now, waiting, last_arrival), are_all_ways(before, next, ways)
+  require before.matches(now, waiting, all_ready_at), are_all_ways(before, next, ways)
   require max(now, next.earliest_start) <= start <= next.latest_end - next.minutes
-  require max(next.earliest_start, next.last_arrival) <= last_arrival
+  require max(next.earliest_start, next.all_ready_at) <= all_ready_at
 
   spec later_waiting = waiting + before.present * (start - now) + next.idle * next.minutes
   claim any way in ways {
-    way is some(longer) and longer.matches(start + next.minutes, later_waiting, next.last_arrival)
+    way is some(longer) and longer.matches(start + next.minutes, later_waiting, next.all_ready_at)
   }
 
-  enough = max(before.end, last_arrival)
+  enough = max(before.end, all_ready_at)
   own_start = min(start, enough)
   rises_slowly(before, min(now, enough), own_start)
 }
@@ -198,7 +199,7 @@ fn Partial.followed_by(self, next: Next, first: Minute, last: Minute, delay_cost
 
   end = first + next.minutes
   waiting = @waiting_until(first) + next.idle * next.minutes
-  latest_end = min(last + next.minutes, next.last_arrival)
+  latest_end = min(last + next.minutes, next.all_ready_at)
   if delay_cost < next.present and end < latest_end {
     Partial { end, waiting, latest_end, stretch_cost: delay_cost, present: next.present }
   } else {

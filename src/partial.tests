@@ -1,37 +1,37 @@
-fn fixed(end: Minute, waiting: Int) -> Partial {
+fn rigid(end: Minute, waiting: Int) -> Partial {
   Partial { end, waiting, latest_end: end, stretch_cost: 0, present: 3 }
 }
 
 fn stretchy() -> Partial {
-  Partial { ..fixed(20, 100), latest_end: 30, stretch_cost: 1 }
+  Partial { ..rigid(20, 100), latest_end: 30, stretch_cost: 1 }
 }
 
 test "a delay uses the cheap pause first" {
   expect [20, 30, 35].map(start => stretchy().waiting_until(start)) == [100, 110, 125]
 }
 
-test "once everyone has arrived, ending no later with no more waiting is enough" {
-  expect fixed(20, 100).beats(fixed(20, 100), 0)
-  expect fixed(20, 100).beats(fixed(30, 100), 0)
-  expect not fixed(20, 101).beats(fixed(30, 100), 0)
-  expect not fixed(31, 0).beats(fixed(30, 100), 0)
+test "once every issue is ready, ending no later with no more waiting is enough" {
+  expect rigid(20, 100).beats(rigid(20, 100), 0)
+  expect rigid(20, 100).beats(rigid(30, 100), 0)
+  expect not rigid(20, 101).beats(rigid(30, 100), 0)
+  expect not rigid(31, 0).beats(rigid(30, 100), 0)
 }
 
 test "before then, ending early has to pay for the pause" {
-  expect fixed(20, 70).beats(fixed(30, 100), 60)
-  expect not fixed(20, 71).beats(fixed(30, 100), 60)
-  expect fixed(20, 85).beats(fixed(30, 100), 25)
-  expect not fixed(20, 86).beats(fixed(30, 100), 25)
+  expect rigid(20, 70).beats(rigid(30, 100), 60)
+  expect not rigid(20, 71).beats(rigid(30, 100), 60)
+  expect rigid(20, 85).beats(rigid(30, 100), 25)
+  expect not rigid(20, 86).beats(rigid(30, 100), 25)
 }
 
 test "a pause that stretches has to be beaten at both of its ends" {
-  expect fixed(20, 80).beats(stretchy(), 60)
-  expect not fixed(20, 81).beats(stretchy(), 60)
-  expect stretchy().beats(fixed(30, 110), 60)
+  expect rigid(20, 80).beats(stretchy(), 60)
+  expect not rigid(20, 81).beats(stretchy(), 60)
+  expect stretchy().beats(rigid(30, 110), 60)
 }
 
 fn extensions(earliest_start: Minute, latest_end: Minute) -> List<Partial> {
-  next = Next { minutes: 5, earliest_start, latest_end, idle: 2, present: 4, last_arrival: 50 }
+  next = Next { minutes: 5, earliest_start, latest_end, idle: 2, present: 4, all_ready_at: 50 }
   stretchy().extend(next).filter_map(way => way)
 }
 

@@ -4,14 +4,14 @@ import ./agenda { Slot }
 import ./meeting { Meeting }
 import ./problem { Problem }
 
-// `fixed` is a valid agenda for the meeting's first issues. Each of the others gets the earliest
+// `placed` is a valid agenda for the meeting's first issues. Each of the others gets the earliest
 // time that's free, so a discussion has to be listed before its vote.
-pub fn fill(meeting: Meeting, fixed: [Slot]) -> List<Slot>? {
+pub fn fill(meeting: Meeting, placed: [Slot]) -> List<Slot>? {
   claim if result is some(slots) { agenda.is_valid(meeting, slots) }
 
   problem = Problem(meeting)
-  var slots = copy fixed
-  for at in fixed.size..meeting.issues.size {
+  var slots = copy placed
+  for at in placed.size..meeting.issues.size {
     issue = meeting.issues[at]
     var start = problem.items[at].earliest_start
     for slot in slots {

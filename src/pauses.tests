@@ -3,13 +3,13 @@ import ./samples { expert, issue }
 
 // The starts in an hour that already has #1 from minute 10 to 20, and #2 from 35 to 45.
 fn starts(added: List<Issue>) -> List<(Int, Int)>? {
-  fixed = [
+  placed = [
     Slot { issue: issue(1, 10, ""), start: 10, end: 20 },
     Slot { issue: issue(2, 10, ""), start: 35, end: 45 },
   ]
 
-  issues = fixed.map(slot => slot.issue) + added
-  slots = try fill(Meeting { start: 0, end: 60, experts: [expert("Ana", 21, 55)], issues }, fixed)
+  issues = placed.map(slot => slot.issue) + added
+  slots = try fill(Meeting { start: 0, end: 60, experts: [expert("Ana", 21, 55)], issues }, placed)
   slots.map(slot => (Int(slot.issue.id), Int(slot.start)))
 }
 

@@ -173,7 +173,7 @@ pub fn Problem.can_come_next(self, at: Size, held: BitSet) -> Bool {
 pub data Outlook {
   present: BitSet,  // the experts who have joined, and are still needed
   present_count: Size,
-  last_arrival: Minute,  // the latest time before which some item that's left can't start
+  all_ready_at: Minute,  // when the last expert or fixed time comes, for the items that are left
   minutes_left: Int,     // the length of the items that are left
   least_to_come: Int,    // The items that are left will add at least this much waiting.
   resume_by: Int,        // If the rest starts after this, some item will miss its deadline.
@@ -198,12 +198,12 @@ pub spec fn Problem.foresees(self, outlook: Outlook, now: Int, left: [Leg]) -> B
     outlook.present.has(expert) == course.is_present(self, expert, left)
   })
     and outlook.present_count == course.present_count(self, left)
-    and is_last_arrival(outlook.last_arrival, @start, left)
+    and is_when_all_are_ready(outlook.all_ready_at, @start, left)
     and now <= outlook.resume_by
     and outlook.least_to_come <= course.waiting_to_come(self, now, left)
 }
 
-pub spec fn is_last_arrival(time: Int, start: Int, left: [Leg]) -> Bool {
+pub spec fn is_when_all_are_ready(time: Int, start: Int, left: [Leg]) -> Bool {
   start <= time
     and (every leg in left { leg.item.earliest_start <= time })
     and (time == start or any leg in left { leg.item.earliest_start == time })
@@ -213,12 +213,12 @@ pub fn Problem.outlook(self, held: BitSet) -> Outlook {
   claim @has_outlook(held, result)
 
   var joined = BitSet.new(), needed = BitSet.new()
-  var last_arrival = @start, resume_by = Int(@end), minutes_left = 0
+  var all_ready_at = @start, resume_by = Int(@end), minutes_left = 0
   for done, at in @by_deadline {
     // Each of the loop's variables is right for the items that it has passed.
     invariant has_experts_of(joined, self, held, done, is_held: true)
       and has_experts_of(needed, self, held, done, is_held: false)
-      and is_latest_start(last_arrival, self, held, done)
+      and is_latest_start(all_ready_at, self, held, done)
     invariant minutes_left == minutes_due(self, held, done)
     invariant is_deadline(resume_by, self, held)
 
@@ -227,7 +227,7 @@ pub fn Problem.outlook(self, held: BitSet) -> Outlook {
       add_experts(edit joined, item)
     } else {
       add_experts(edit needed, item)
-      last_arrival = max(last_arrival, item.earliest_start)
+      all_ready_at = max(all_ready_at, item.earliest_start)
       minutes_left += item.minutes
       resume_by = min(resume_by, item.latest_end - minutes_left)
     }
@@ -242,7 +242,7 @@ pub fn Problem.outlook(self, held: BitSet) -> Outlook {
   outlook = Outlook {
     present: joined,
     present_count,
-    last_arrival,
+    all_ready_at,
     minutes_left,
     least_to_come,
     resume_by,
@@ -252,7 +252,7 @@ pub fn Problem.outlook(self, held: BitSet) -> Outlook {
     if @can_finish(held, rest.now, rest.left) { @foresees(outlook, rest.now, rest.left) }
   } by {
     finds_who_is_present(self, held, rest, all_joined, needed, outlook)
-    finds_last_arrival(self, held, rest, last_arrival)
+    finds_when_all_are_ready(self, held, rest, all_ready_at)
     meets_deadline(self, held, rest, resume_by)
   }
 

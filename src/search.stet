@@ -25,12 +25,12 @@ fn Rivals.offer(edit self, partial: Partial, item: Size, before: Frozen<Draft>) 
   proved require partial.present == @outlook.present_count and @has_one_attendance()
   claim @is_no_worse_than(old self) and @has_one_attendance()
   claim every rest: Course {
-    if partial.matches(rest.now, rest.waiting, @outlook.last_arrival) { @matches(rest) }
+    if partial.matches(rest.now, rest.waiting, @outlook.all_ready_at) { @matches(rest) }
   }
 
-  last_arrival = @outlook.last_arrival
-  if @drafts.any(draft => draft.partial.beats(partial, last_arrival)) { return }
-  @drafts.retain(draft => not partial.beats(draft.partial, last_arrival))
+  all_ready_at = @outlook.all_ready_at
+  if @drafts.any(draft => draft.partial.beats(partial, all_ready_at)) { return }
+  @drafts.retain(draft => not partial.beats(draft.partial, all_ready_at))
   @drafts.push(Draft { partial, last: Step { item, before } })
 }
 
@@ -144,6 +144,9 @@ fn rank(edit layer: List<Rivals>) {
   claim is_permutation(layer, old layer)
 
   layer.sort_by(rivals => rivals.promise())
+
+  // This key counts off each group's sets, best first. That's safe because `sort_by` makes a key
+  // with side effects once for each element, in order. `sort_by_int` doesn't promise that.
   var places = Map<Int, Int>()
   layer.sort_by(rivals => {
     edit place = places.get_or_insert(rivals.outlook.minutes_left, 0)
@@ -304,7 +307,7 @@ fn next_item(item: Item, after: Outlook) -> Next {
     latest_end: min(item.latest_end, after.resume_by),
     idle: present - item.experts.count(expert => after.present.has(expert)),
     present,
-    last_arrival: after.last_arrival,
+    all_ready_at: after.all_ready_at,
   }
 }
 

@@ -74,10 +74,10 @@ spec fn is_latest_start(time: Int, problem: Problem, held: BitSet, done: Int) ->
     })
 }
 
-proof fn finds_last_arrival(problem: Problem, held: BitSet, rest: Course, time: Int) {
+proof fn finds_when_all_are_ready(problem: Problem, held: BitSet, rest: Course, time: Int) {
   require problem.can_finish(held, rest.now, rest.left)
   require is_latest_start(time, problem, held, problem.by_deadline.size)
-  claim is_last_arrival(time, problem.start, rest.left)
+  claim is_when_all_are_ready(time, problem.start, rest.left)
 
   visits_every_leg(problem, held, rest)
 }

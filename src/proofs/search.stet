@@ -17,7 +17,7 @@ spec fn are_sound(problem: Problem, layer: [Rivals]) -> Bool {
 // Some draft is as good as the part of the course that's over.
 spec fn Rivals.matches(self, rest: Course) -> Bool {
   any draft in @drafts {
-    draft.partial.matches(rest.now, rest.waiting, @outlook.last_arrival)
+    draft.partial.matches(rest.now, rest.waiting, @outlook.all_ready_at)
   }
 }
 
@@ -93,7 +93,7 @@ spec fn Rivals.follows_drafts(
         and rest.left[0].at == at
         and problem.can_finish(shorter.held, rest.now, rest.left)
         and any i in 0..done {
-          shorter.drafts[i].partial.matches(rest.now, rest.waiting, shorter.outlook.last_arrival)
+          shorter.drafts[i].partial.matches(rest.now, rest.waiting, shorter.outlook.all_ready_at)
         } {
       @matches(rest.advanced(problem))
     }
@@ -103,7 +103,7 @@ spec fn Rivals.follows_drafts(
 spec fn Rivals.has_promising(self, ways: [Partial?], to_beat: Int?) -> Bool {
   every rest: Course {
     if is_under(rest.waiting + @outlook.least_to_come, to_beat) and any way in ways {
-      way is some(partial) and partial.matches(rest.now, rest.waiting, @outlook.last_arrival)
+      way is some(partial) and partial.matches(rest.now, rest.waiting, @outlook.all_ready_at)
     } {
       @matches(rest)
     }
@@ -121,7 +121,7 @@ spec fn is_next(next: Next, item: Item, after: Outlook) -> Bool {
     and next.latest_end == min(item.latest_end, after.resume_by)
     and next.idle == after.present_count - problems.sharer_count(item, after.present)
     and next.present == after.present_count
-    and next.last_arrival == after.last_arrival
+    and next.all_ready_at == after.all_ready_at
 }
 
 proof fn can_finish_later(problem: Problem, before: BitSet, after: BitSet, rest: Course) {
@@ -157,14 +157,14 @@ proof fn one_way_keeps_up(
   require rest.left.size > 0, problem.can_finish(shorter.held, rest.now, rest.left)
   require adds_one(problem, shorter.held, rest.left[0].at, target.held)
   require draft.present == shorter.outlook.present_count
-  require draft.matches(rest.now, rest.waiting, shorter.outlook.last_arrival)
+  require draft.matches(rest.now, rest.waiting, shorter.outlook.all_ready_at)
   require is_next(next, problem.items[rest.left[0].at], target.outlook),
     partials.are_all_ways(draft, next, ways)
 
   spec later = rest.advanced(problem)
   claim later.waiting + target.outlook.least_to_come <= rest.total(problem)
   claim any way in ways {
-    way is some(partial) and partial.matches(later.now, later.waiting, target.outlook.last_arrival)
+    way is some(partial) and partial.matches(later.now, later.waiting, target.outlook.all_ready_at)
   }
 
   leg = rest.left[0]
@@ -174,7 +174,7 @@ proof fn one_way_keeps_up(
   prove later.waiting
     == rest.waiting + draft.present * (leg.start - rest.now) + next.idle * next.minutes
   partials.one_way_matches(
-    draft, shorter.outlook.last_arrival, rest.now, rest.waiting, next, leg.start, ways,
+    draft, shorter.outlook.all_ready_at, rest.now, rest.waiting, next, leg.start, ways,
   )
 }
 
@@ -202,7 +202,7 @@ proof fn follows_one_more(
     if is_wanted(problem, rest, to_beat)
         and rest.left[0].at == at
         and problem.can_finish(shorter.held, rest.now, rest.left)
-        and draft.matches(rest.now, rest.waiting, shorter.outlook.last_arrival) {
+        and draft.matches(rest.now, rest.waiting, shorter.outlook.all_ready_at) {
       after.matches(rest.advanced(problem))
     }
   } by {
