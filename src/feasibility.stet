@@ -2,7 +2,7 @@
 // has. A plain run asks once, in plan.stet, to refuse an impossible meeting promptly. `--fit` asks
 // thousands of times, which the search for less waiting is far too slow for.
 //
-// This file placements the meeting into windows, and shares the width between two methods. The one
+// This file converts the meeting into windows, and shares the width between two methods. The one
 // in splitting.stet is quick if the trouble is in a few issues, and the one in packing.stet if it's
 // in many that are alike.
 import ./agenda { Slot }
