@@ -79,7 +79,7 @@ pub fn Fallback.plan_for(self, selected: Meeting, taken: [Issue], width: Width?)
   claim result.meeting == selected
 
   plan.make(selected, widths.given_or_default(width, selected)) catch _ {
-    plan.without_search(selected, slots_of(taken, @slots))
+    plan.without_search(selected, slots_of(taken, @slots), agenda.by_topic(selected))
   }
 }
 

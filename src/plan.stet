@@ -65,12 +65,11 @@ pub fn make(meeting: Meeting, width: Width) -> Plan {
 
 // For a meeting that `make` refused, though an agenda is known for it. The old agenda is then
 // invalid, so the known one needn't have less waiting.
-pub fn without_search(meeting: Meeting, known: List<Slot>) -> Plan {
-  proved require not agenda.is_valid(meeting, agenda.by_topic(meeting))
+pub fn without_search(meeting: Meeting, known: List<Slot>, by_topic: List<Slot>) -> Plan {
+  proved require agenda.is_old_agenda(meeting, by_topic) and not agenda.is_valid(meeting, by_topic)
   claim result.meeting == meeting
 
   agenda.assert_valid(meeting, known, "the choice of issues")
-  by_topic = agenda.by_topic(meeting)
   Plan { meeting, slots: known, by_topic, is_least: nobody_waits(meeting, known) }
 }
 
