@@ -1,6 +1,7 @@
 import random
 import ./backlog { Expert }
 import ./clock { Time }
+import ./drawn
 import ./model
 import ./samples { expert, issue }
 
@@ -100,7 +101,7 @@ test "a discussion whose own search was cut short isn't listed if a vote then br
 test "the issues and the reasons are the model's" {
   var kinds = Map<Text, Int>()
   for seed in 0..1000 {
-    backlog = model.random_backlog(u64(seed), issue_count: 1 + seed % 10)
+    backlog = drawn.random_backlog(u64(seed), issue_count: 1 + seed % 10)
     choice = choose(backlog, none)
     expect (choice.taken, choice.left_out) == model.fit(backlog)
     for left in choice.left_out {
@@ -118,7 +119,7 @@ test "the issues and the reasons are the model's" {
 test "with fixed times too, the issues and the reasons are the model's" {
   var taken = 0, clashes = 0
   for seed in 0..1000 {
-    backlog = model.announced_backlog(u64(seed), issue_count: 1 + seed % 10)
+    backlog = drawn.announced_backlog(u64(seed), issue_count: 1 + seed % 10)
     choice = choose(backlog, none)
     expect (choice.taken, choice.left_out) == model.fit(backlog)
     taken += choice.taken.count(it => it.at is not none)
@@ -132,7 +133,7 @@ test "with fixed times too, the issues and the reasons are the model's" {
 
 // If a later issue had any part in an earlier one's fate, removing it could change that fate.
 test "at any width, no issue is left out for the sake of one whose turn is later" (seed: u64) {
-  backlog = model.random_backlog(seed, issue_count: 12)
+  backlog = drawn.random_backlog(seed, issue_count: 12)
   early = backlog.issues.filter(it => it.priority > 0)
   kept = backlog.issues.filter(it => early.has(it) or early.any(vote => vote.vote_on == it.id))
   width = each(1, 1000)
@@ -160,7 +161,7 @@ test "on a working day with guests and fixed times, no search for an agenda is c
 
   var clashes = 0
   for seed in 0..60 {
-    var backlog = model.day_of_talks(u64(seed)), rng = random.new(u64(seed))
+    var backlog = drawn.day_of_talks(u64(seed)), rng = random.new(u64(seed))
     lengths = kinds[seed % kinds.size]
     for id in backlog.issues.size + 1..=40 {
       backlog.issues.push(issue(id, lengths[rng.below(lengths.size)], "Ana"))

@@ -1,4 +1,5 @@
 import ./backlog { Issue }
+import ./drawn
 import ./model
 import ./samples { expert, issue }
 
@@ -28,7 +29,7 @@ test "a meeting with no issues can be held" {
 test "the answer is the model's, and a narrow search never gives the opposite" {
   var impossible = 0, cut_short = 0
   for seed in 0..1500 {
-    meeting = model.random_meeting(u64(seed), issue_count: 1 + seed % 9, most_spare: 4)
+    meeting = drawn.random_meeting(u64(seed), issue_count: 1 + seed % 9, most_spare: 4)
     is_possible = model.least_waiting_by_table(meeting) is not none
     answer = check(meeting, 1000)
     expect if is_possible { answer is :found(_) } else { answer is :impossible }
@@ -44,7 +45,7 @@ test "the answer is the model's, and a narrow search never gives the opposite" {
 
 test "an agenda is found for large meetings that are known to have one" {
   for seed in 0..200 {
-    day = model.crowded_meeting(u64(seed), issue_count: 25 + seed % 40)
+    day = drawn.crowded_meeting(u64(seed), issue_count: 25 + seed % 40)
     meeting = Meeting { ..day, issues: day.issues.reversed() }
     expect check(meeting, widths.default_for(meeting)) is :found(_)
   }
@@ -56,7 +57,7 @@ test "splitting and packing each give the model's answer" {
   set_time_limit(120s)
   var impossible = 0
   for seed in 0..600 {
-    day = model.gapped_backlog(u64(seed))
+    day = drawn.gapped_backlog(u64(seed))
     length = day.end.minute - day.start.minute
     var issues = List<Issue>()
     for next in day.issues {

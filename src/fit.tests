@@ -1,6 +1,7 @@
 // These call the real Go module.
 import ./backlog { Expert }
 import ./clock { Time }
+import ./drawn
 import ./legacy { Legacy }
 import ./model
 import ./samples { expert, issue }
@@ -16,9 +17,9 @@ test "at any width, the plan is the usual one for the issues that aren't left ou
   for seed in 0..400 {
     issue_count = 1 + seed % 16
     backlog = if has_fixed_times {
-      model.announced_backlog(u64(seed), issue_count)
+      drawn.announced_backlog(u64(seed), issue_count)
     } else {
-      model.random_backlog(u64(seed), issue_count)
+      drawn.random_backlog(u64(seed), issue_count)
     }
 
     for width in [1, 2, 100] {
@@ -42,7 +43,7 @@ test "at any width, the plan is the usual one for the issues that aren't left ou
 }
 
 test "a fixed time has no effect on an issue that's done, deferred or not selected" (seed: u64) {
-  backlog = model.announced_backlog(seed, issue_count: 8)
+  backlog = drawn.announced_backlog(seed, issue_count: 8)
   selected = meeting.select(backlog).issues
   expect usual_plan(backlog, 100) == usual_plan(times_only_for(backlog, selected), 100)
 
@@ -118,7 +119,7 @@ test "at any width, no issue is left out that could have the slot of one taken a
   set_time_limit(120s)
   var cut_short = 0, wronged = List<(Int, Int, Int)>()
   for seed in 0..300 {
-    backlog = model.gapped_backlog(u64(seed))
+    backlog = drawn.gapped_backlog(u64(seed))
     for width in [1, 2, 5] {
       fitted = make(backlog, width)
       for left in fitted.left_out {

@@ -2,8 +2,8 @@
 import json
 import server/scenarios { CommandResult, run_command, start_command }
 import ./clock
+import ./drawn
 import ./legacy { Legacy }
-import ./model
 import ./samples
 
 const examples = embed "../examples/"
@@ -321,7 +321,7 @@ test "an open issue with a fixed time is always held then, listed or warned of" 
   with_tool(() => {
     var warned = 0
     for seed in 0..600 {
-      var group = model.announced_backlog(u64(seed), issue_count: 1 + seed % 12)
+      var group = drawn.announced_backlog(u64(seed), issue_count: 1 + seed % 12)
 
       // With the experts' own times, most of these meetings are refused.
       if seed >= 200 {

@@ -1,4 +1,5 @@
 import ./backlog { Backlog, Issue }
+import ./drawn
 import ./model
 import ./samples { expert, issue }
 
@@ -19,7 +20,7 @@ test "an old agenda that isn't valid is replaced, even by one with more waiting"
 test "a plan has the model's least waiting, and is refused only if the model finds none" (
   seed: u64,
 ) {
-  meeting = model.random_meeting(seed, issue_count: 4, most_spare: 5)
+  meeting = drawn.random_meeting(seed, issue_count: 4, most_spare: 5)
   match model.least_waiting(meeting) {
     some(least) => expect attendance.total_waiting(meeting, make(meeting, 256).slots) == least
     none => expect make(meeting, 256) fails :impossible | :overbooked(_)
@@ -73,7 +74,7 @@ test "with fixed times, a plan has the model's least waiting, and is refused onl
   set_time_limit(120s)
   var impossible = 0, with_waiting = 0
   for seed in 0..1000 {
-    meeting = model.announced_meeting(u64(seed), issue_count: 1 + seed % 10, most_spare: 12)
+    meeting = drawn.announced_meeting(u64(seed), issue_count: 1 + seed % 10, most_spare: 12)
     least = model.least_waiting_by_table(meeting) else {
       expect make(meeting, 10_000) fails :impossible | :overbooked(_)
       impossible += 1
@@ -95,7 +96,7 @@ test "with fixed times, a plan has the model's least waiting, and is refused onl
 test "a day whose gaps plainly can't take its issues is called impossible, at any width" {
   var refused = 0
   for seed in 0..100 {
-    Backlog { start, end, experts, issues: talks } = model.day_of_talks(u64(seed))
+    Backlog { start, end, experts, issues: talks } = drawn.day_of_talks(u64(seed))
     unit = [10, 15, 20][seed % 3]
     var room = 0, now = Int(start.minute)
     for guest in experts[1..] {

@@ -1,3 +1,4 @@
+import ./drawn
 import ./model
 import ./samples { expert, issue }
 
@@ -38,7 +39,7 @@ test "a fixed time has to be inside the meeting, and clear of any other" {
 }
 
 test "a meeting that has a valid agenda is never called overbooked" (seed: u64) {
-  meeting = model.random_meeting(seed, issue_count: 4, most_spare: 5)
+  meeting = drawn.random_meeting(seed, issue_count: 4, most_spare: 5)
   if Problem(meeting).find_overbooking() is not none { expect model.least_waiting(meeting) is none }
 }
 
@@ -59,7 +60,7 @@ fn window(meeting: Meeting, held: Issue) -> (Int, Int) {
 test "issues are named whenever some don't fit between two times" {
   var refusals = 0
   for seed in 0..600 {
-    meeting = model.random_meeting(u64(seed), issue_count: 1 + seed % 20, most_spare: 5)
+    meeting = drawn.random_meeting(u64(seed), issue_count: 1 + seed % 20, most_spare: 5)
     windows = meeting.issues.map(it => (window(meeting, it), it.minutes))
     is_crowded = windows.any((((from, _), _)) => windows.any((((_, until), _)) => {
       inside = windows.filter(it => from <= it.0.0 and it.0.1 <= until)

@@ -1,4 +1,5 @@
 import ./backlog { Expert, Issue }
+import ./drawn
 import ./model
 import ./plan as plans
 import ./samples { expert, issue }
@@ -60,7 +61,7 @@ test "a clash gives its fixed times by number, with the issue's own among them, 
 // The tests below work out what each line should say, a minute at a time.
 
 fn drawn_plan(seed: Int, width: Int) -> Plan? {
-  meeting = model.random_meeting(u64(seed), issue_count: 1 + seed % 6, most_spare: 3)
+  meeting = drawn.random_meeting(u64(seed), issue_count: 1 + seed % 6, most_spare: 3)
   plans.make(meeting, width) catch _ { none }
 }
 

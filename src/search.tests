@@ -1,6 +1,7 @@
 import random
 import ./agenda
 import ./attendance
+import ./drawn
 import ./model
 import ./samples { expert, issue }
 
@@ -46,7 +47,7 @@ test "it finds the least waiting of any order and any pauses, or that nothing is
   set_time_limit(120s)
   var impossible = 0, with_waiting = 0
   for seed in 0..1500 {
-    meeting = model.random_meeting(u64(seed), issue_count: seed % 6, most_spare: 8)
+    meeting = drawn.random_meeting(u64(seed), issue_count: seed % 6, most_spare: 8)
     least = model.least_waiting(meeting)
     expect found_waiting(meeting) == least
     if least is none { impossible += 1 } else if least != 0 { with_waiting += 1 }
@@ -60,7 +61,7 @@ test "a narrow search gives a valid agenda, and calls itself complete only if it
   set_time_limit(120s)
   var missed = 0
   for seed in 0..400 {
-    meeting = model.random_meeting(u64(seed), issue_count: 7, most_spare: 1)
+    meeting = drawn.random_meeting(u64(seed), issue_count: 7, most_spare: 1)
     least = model.least_waiting(meeting)
     for width in [1, 2, 16] {
       outcome = least_waiting(meeting, width)
@@ -78,7 +79,7 @@ test "a narrow search gives a valid agenda, and calls itself complete only if it
 // These meetings are too large for the model. The limit is as tight as it can be, so a lower bound
 // that was too high by one minute would drop the best agenda.
 test "the lower bound never drops the best agenda" (seed: u64) {
-  problem = Problem(model.random_meeting(seed, issue_count: 9, most_spare: 12))
+  problem = Problem(drawn.random_meeting(seed, issue_count: 9, most_spare: 12))
   best = run_pass(problem, 1_000_000, to_beat: none).best else return
   least = best.partial.waiting
   expect run_pass(problem, 1_000_000, to_beat: least + 1).best?.partial.waiting == least
@@ -88,7 +89,7 @@ test "it finds the least waiting in meetings of an ordinary size" {
   set_time_limit(120s)
   var impossible = 0, with_waiting = 0
   for seed in 0..210 {
-    meeting = model.random_meeting(u64(seed), issue_count: 8 + seed % 7, most_spare: 25)
+    meeting = drawn.random_meeting(u64(seed), issue_count: 8 + seed % 7, most_spare: 25)
     least = model.least_waiting_by_table(meeting)
     expect found_waiting(meeting, widths.default_for(meeting)) == least
     if least is none { impossible += 1 } else if least != 0 { with_waiting += 1 }
@@ -102,7 +103,7 @@ test "in meetings of up to 30 issues, its agenda is valid and has the waiting th
   set_time_limit(120s)
   var with_pauses = 0
   for seed in 0..800 {
-    meeting = model.random_meeting(u64(seed), issue_count: 15 + seed % 16, most_spare: 120)
+    meeting = drawn.random_meeting(u64(seed), issue_count: 15 + seed % 16, most_spare: 120)
     slots = least_waiting(meeting, 8).best else continue
     expect agenda.find_fault(meeting, slots) is none
     if slots.any(slot => slot.start > slots[0].start and slots.all(it => it.end != slot.start)) {
@@ -119,7 +120,7 @@ test "a large meeting that can be held gets an agenda, with less waiting than on
   set_time_limit(120s)
   var refused = List<Int>()
   for seed in 0..60 {
-    var meeting = model.crowded_meeting(u64(seed), issue_count: 25 + seed % 20)
+    var meeting = drawn.crowded_meeting(u64(seed), issue_count: 25 + seed % 20)
     by_chance = agenda.by_topic(meeting)
     expect agenda.find_fault(meeting, by_chance) is none
 
