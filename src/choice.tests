@@ -3,7 +3,7 @@ import ./backlog { Expert }
 import ./clock { Time }
 import ./drawn
 import ./model
-import ./samples { expert, issue }
+import ./samples { around_guests, expert, issue }
 
 fn an_hour(experts: List<Expert>, issues: List<Issue>) -> Backlog {
   Backlog { start: Time { minute: 0 }, end: Time { minute: 60 }, experts, issues }
@@ -71,28 +71,18 @@ test "a vote needs a deferred discussion first, but not one that's done" {
 
 // Ana's slot leaves gaps of 12 and 13 minutes. A first try puts #2 in the first of them, and that
 // leaves no pause for #6.
-fn with_gaps() -> Backlog {
-  issues = [issue(1, 5, "Ana"), issue(2, 8, ""), issue(3, 7, ""), issue(4, 5, ""), issue(5, 3, "")]
-  Backlog {
-    ..an_hour([expert("Ana", 12, 17)], issues + [issue(6, 2, ""), issue(7, 1, "")]),
-    end: Time { minute: 30 },
-  }
-}
-
 test "an issue whose search is cut short is left out as not found, unless an agenda is known" {
-  expect summary(choose(with_gaps(), 1)) == ["#1 #2 #3 #4 #5 #7", "#6 not found"]
-  whole = choose(with_gaps(), none)
+  backlog = around_guests([expert("Ana", 12, 17)], [8, 7, 5, 3, 2, 1], end: 30)
+  expect summary(choose(backlog, 1)) == ["#1 #2 #3 #4 #5 #7", "#6 not found"]
+  whole = choose(backlog, none)
   expect summary(whole) == ["#1 #2 #3 #4 #5 #6", "#7 no time"]
-  expect choose(with_gaps(), 1, known: whole.fallback.slots) == whole
+  expect choose(backlog, 1, known: whole.fallback.slots) == whole
 }
 
 test "a discussion whose own search was cut short isn't listed if a vote then brings it along" {
-  issues = [issue(1, 5, "Ana"), issue(2, 1, ""), issue(3, 4, ""), issue(4, 4, ""), issue(5, 6, "")]
-  experts = [expert("Ana", 9, 14), expert("Bo", until: 5)]
-  backlog = Backlog {
-    ..an_hour(experts, issues + [issue(6, 4, ""), issue(7, 1, "Bo", vote_on: 6)]),
-    end: Time { minute: 25 },
-  }
+  var backlog = around_guests([expert("Ana", 9, 14)], [1, 4, 4, 6, 4], end: 25)
+  backlog.experts.push(expert("Bo", until: 5))
+  backlog.issues.push(issue(7, 1, "Bo", vote_on: 6))
 
   choice = choose(backlog, 1)
   expect choice.fallback.doubts.size == 1 and summary(choice) == ["#1 #2 #3 #4 #5 #6 #7"]

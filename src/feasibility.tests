@@ -1,25 +1,26 @@
 import ./backlog { Issue }
+import ./clock { Length }
 import ./drawn
 import ./model
-import ./samples { expert, issue }
+import ./samples { around_guests, expert }
+import ./trial
 
 // Two guests leave gaps of 12, 12 and 6 minutes, and the other issues take 30 in all.
-fn with_gaps(lengths: [Int]) -> Meeting {
-  var issues: List<Issue> = [issue(1, 5, "Ana"), issue(2, 5, "Bo")]
-  for minutes in lengths { issues.push(issue(issues.size + 1, minutes, "")) }
-  Meeting { start: 0, end: 40, experts: [expert("Ana", 12, 17), expert("Bo", 29, 34)], issues }
+fn answer_for(lengths: [Length], width: Width) -> Answer<List<Slot>> {
+  backlog = around_guests([expert("Ana", 12, 17), expert("Bo", 29, 34)], lengths, end: 40)
+  check(trial.meeting_of(backlog, backlog.issues), width)
 }
 
 test "issues have to fit in the gaps, and not just in the total time" {
-  expect check(with_gaps([5, 5, 6, 7, 7]), 1000) is :found(_)
-  expect check(with_gaps([5, 5, 5, 5, 5, 5]), 1000) is :impossible
+  expect answer_for([5, 5, 6, 7, 7], 1000) is :found(_)
+  expect answer_for([5, 5, 5, 5, 5, 5], 1000) is :impossible
 }
 
 test "a search that's cut short doesn't say either way" {
-  expect check(with_gaps([2, 4, 5, 5, 6, 8]), 1000) is :found(_)
-  expect check(with_gaps([2, 4, 5, 5, 6, 8]), 1) is :cut_short
-  expect check(with_gaps([1, 3, 6, 6, 7, 7]), 1000) is :impossible
-  expect check(with_gaps([1, 3, 6, 6, 7, 7]), 1) is :cut_short
+  expect answer_for([2, 4, 5, 5, 6, 8], 1000) is :found(_)
+  expect answer_for([2, 4, 5, 5, 6, 8], 1) is :cut_short
+  expect answer_for([1, 3, 6, 6, 7, 7], 1000) is :impossible
+  expect answer_for([1, 3, 6, 6, 7, 7], 1) is :cut_short
 }
 
 test "a meeting with no issues can be held" {

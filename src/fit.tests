@@ -4,7 +4,7 @@ import ./clock { Time }
 import ./drawn
 import ./legacy { Legacy }
 import ./model
-import ./samples { expert, issue }
+import ./samples { around_guests, expert, issue }
 import ./feasibility
 
 fn usual_plan(backlog: Backlog, width: Width) -> Plan? {
@@ -56,27 +56,15 @@ fn times_only_for(backlog: Backlog, kept: [Issue]) -> Backlog {
   Backlog { ..backlog, issues }
 }
 
-// Ana's slot is from minute 10 to minute 20.
-fn around_a_guest(end: Int, lengths: [Int]) -> Backlog {
-  var issues: List<Issue> = [issue(1, 10, "Ana")]
-  for minutes in lengths { issues.push(issue(issues.size + 1, minutes, "")) }
-  Backlog {
-    start: Time { minute: 0 },
-    end: Time { minute: end },
-    experts: [expert("Ana", 10, 20)],
-    issues,
-  }
-}
-
 test "a meeting that gets an agenda keeps it, even if the quick search is cut short" {
-  backlog = around_a_guest(28, [1, 3, 3, 8, 3])
+  backlog = around_guests([expert("Ana", 10, 20)], [1, 3, 3, 8, 3], end: 28)
   expect feasibility.check(meeting.select(backlog), 1) is :cut_short
   fitted = make(backlog, 1)
   expect fitted.left_out.is_empty() and fitted.plan == usual_plan(backlog, 1)
 }
 
 test "if the search for less waiting finds no agenda, the one from choosing is kept" {
-  backlog = around_a_guest(36, [8, 10, 8])
+  backlog = around_guests([expert("Ana", 10, 20)], [8, 10, 8], end: 36)
   expect usual_plan(backlog, 1) is none
   fitted = make(backlog, 1)
   expect fitted.left_out.is_empty()
@@ -86,7 +74,7 @@ test "if the search for less waiting finds no agenda, the one from choosing is k
 test "an issue that was taken can't be lost by the old module" {
   Legacy.agenda.answer_next([1, 2])
   Legacy.agenda.answer_next([1])
-  expect make(around_a_guest(30, [10]), none) fails BadSelection {}
+  expect make(around_guests([expert("Ana", 10, 20)], [10], end: 30), none) fails BadSelection {}
 }
 
 // Eight talks, each at a fixed time or by a guest who's there for just that long, and then Ana's

@@ -4,7 +4,7 @@ import server/scenarios { CommandResult, run_command, start_command }
 import ./clock
 import ./drawn
 import ./legacy { Legacy }
-import ./samples
+import ./samples { around_guests, expert }
 
 const examples = embed "../examples/"
 const styles = example("styles.json")
@@ -14,6 +14,18 @@ fn example(wanted: Str) -> Text {
   (_, contents) = examples.first_where(((path, _)) => path == wanted) else panic("no example")
   contents.utf8_lossy()
 }
+
+// Ana comes for #1, from 09:10 to 09:20.
+const ana = expert("Ana", 550, 560)
+
+// #1 has to be second, after #3. A search of width 1 starts with #2, and then finds no way on.
+const tight = around_guests([ana], [8, 10, 8], end: 576, start: 540)
+
+// The other issues would have to make 10 minutes on each side of #1, and no choice of them does.
+const uneven = around_guests([ana], [1, 3, 4, 4, 8], end: 570, start: 540)
+
+// Only one of the other issues fits on each side of #1.
+const gaps = around_guests([ana], [6, 6, 6], end: 570, start: 540)
 
 fn with_tool(scene: fn()) {
   scenarios.run(main, autostart: false, files: [("styles.json", styles)], scene)
@@ -69,8 +81,9 @@ test "a meeting with no valid agenda ends with 1, and names any issues that don'
   with_tool(() => {
     expect run_command("", input: awkward.replace("09:31", "09:30")) == refused(1, why)
 
-    // There's enough time in all, but no issue fits before #3.
-    expect run_command("", input: tight.replace("09:10", "09:05").replace("09:20", "09:15"))
+    // There's enough time in all, but no issue fits before Ana's.
+    sooner = Backlog { ..tight, experts: [expert("Ana", 545, 555)] }
+    expect run_command("", input: json.encode(sooner))
       == refused(1, "no agenda fits the experts' times")
   })
 }
@@ -82,22 +95,11 @@ test "a search that was cut short doesn't claim to have found the least" with sc
   })
 }
 
-// #3 has to be second, after #2. A search of width 1 starts with #1, and then finds no way on.
-const tight = """
-  \{"start": "09:00", "end": "09:36",
-   "experts": [\{"name": "Ana", "from": "09:10", "until": "09:20"}],
-   "issues": [
-    \{"id": 1, "title": "A", "topic": "T", "minutes": 8, "experts": []},
-    \{"id": 2, "title": "B", "topic": "T", "minutes": 10, "experts": []},
-    \{"id": 3, "title": "C", "topic": "U", "minutes": 10, "experts": ["Ana"]},
-    \{"id": 4, "title": "D", "topic": "T", "minutes": 8, "experts": []}]}
-  """
-
 test "a search that was cut short doesn't call the meeting impossible" with scenarios {
   why = "no valid agenda was found, but there may be one: try a --width above 1"
   with_tool(() => {
-    expect run_command("--width 1", input: tight) == refused(4, why)
-    expect run_command("", input: tight).stdout.contains("09:10-09:20  #3")
+    expect run_command("--width 1", input: json.encode(tight)) == refused(4, why)
+    expect run_command("", input: json.encode(tight)).stdout.contains("09:10-09:20  #1")
   })
 }
 
@@ -179,40 +181,17 @@ test "--fit only adds its list to a meeting that already gets an agenda" with sc
 
 test "--fit says when a search was cut short, and still prints an agenda" with scenarios {
   with_tool(() => {
-    expect run_command("--fit --width 1", input: tight).stdout.contains("09:10-09:20  #3")
-    narrow = run_command("--fit --width 1", input: uneven)
+    expect run_command("--fit --width 1", input: json.encode(tight)).stdout
+      .contains("09:10-09:20  #1")
+    narrow = run_command("--fit --width 1", input: json.encode(uneven))
     expect narrow.exit_code == 0
-    expect narrow.stdout.ends_with("#6        F      no agenda was found: try a larger --width\n")
-    expect run_command("--fit", input: uneven).stdout
-      .ends_with("#6        F      can't be held with #1 #3 #4 #5: Ana from 09:10 until 09:20\n")
-    expect run_command("--fit", input: gaps).stdout
-      .ends_with("#4        D      can't be held with #1 #2 #3: Ana from 09:10 until 09:20\n")
+    expect narrow.stdout.ends_with("#6        Issue 6  no agenda was found: try a larger --width\n")
+    expect run_command("--fit", input: json.encode(uneven)).stdout
+      .ends_with("#6        Issue 6  can't be held with #1 #3 #4 #5: Ana from 09:10 until 09:20\n")
+    expect run_command("--fit", input: json.encode(gaps)).stdout
+      .ends_with("#4        Issue 4  can't be held with #1 #2 #3: Ana from 09:10 until 09:20\n")
   })
 }
-
-// The other issues would have to make 10 minutes on each side of #1, and no choice of them does.
-const uneven = """
-  \{"start": "09:00", "end": "09:30",
-   "experts": [\{"name": "Ana", "from": "09:10", "until": "09:20"}],
-   "issues": [
-    \{"id": 1, "title": "A", "topic": "T", "minutes": 10, "experts": ["Ana"]},
-    \{"id": 2, "title": "B", "topic": "T", "minutes": 1, "experts": []},
-    \{"id": 3, "title": "C", "topic": "T", "minutes": 3, "experts": []},
-    \{"id": 4, "title": "D", "topic": "T", "minutes": 4, "experts": []},
-    \{"id": 5, "title": "E", "topic": "T", "minutes": 4, "experts": []},
-    \{"id": 6, "title": "F", "topic": "T", "minutes": 8, "experts": []}]}
-  """
-
-// Only one of the other issues fits on each side of #1.
-const gaps = """
-  \{"start": "09:00", "end": "09:30",
-   "experts": [\{"name": "Ana", "from": "09:10", "until": "09:20"}],
-   "issues": [
-    \{"id": 1, "title": "A", "topic": "T", "minutes": 10, "experts": ["Ana"]},
-    \{"id": 2, "title": "B", "topic": "T", "minutes": 6, "experts": []},
-    \{"id": 3, "title": "C", "topic": "T", "minutes": 6, "experts": []},
-    \{"id": 4, "title": "D", "topic": "T", "minutes": 6, "experts": []}]}
-  """
 
 test "a reason gives only the times that are inside the meeting's hours" with scenarios {
   input = example("fit/absent_expert.json")
@@ -261,12 +240,15 @@ test "a meeting that can't keep its fixed times is refused, and they're blamed" 
   why = "#2 can't start before 09:45 and must end by 10:00, but would take 20 minutes"
   with_tool(() => {
     expect run_command("", input: example("at/overrun.json")) == refused(1, why)
-    expect run_command("", input: gaps.replace(`["Ana"]`, `[], "at": "09:10"`))
+
+    var announced = copy gaps
+    announced.issues[0] = samples.issue(1, 10, "", at: 550)
+    expect run_command("", input: json.encode(announced))
       == refused(1, "no agenda fits the experts' times and the fixed times")
 
     // There's no time to select this one.
-    extra = `{"id": 5, "title": "E", "topic": "T", "minutes": 6, "experts": [], "at": "09:00"}`
-    expect run_command("", input: gaps.replace("[]}]", "[]}, {extra}]"))
+    longer = Backlog { ..gaps, issues: gaps.issues + [samples.issue(5, 6, "", at: 540)] }
+    expect run_command("", input: json.encode(longer))
       == refused(1, "no agenda fits the experts' times")
   })
 }
@@ -324,9 +306,7 @@ test "an open issue with a fixed time is always held then, listed or warned of" 
       var group = drawn.announced_backlog(u64(seed), issue_count: 1 + seed % 12)
 
       // With the experts' own times, most of these meetings are refused.
-      if seed >= 200 {
-        group.experts = group.experts.map(it => samples.expert(it.name))
-      }
+      if seed >= 200 { group.experts = group.experts.map(it => expert(it.name)) }
 
       plain = run_command("", input: json.encode(group))
       fitted = run_command("--fit", input: json.encode(group))
