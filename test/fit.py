@@ -1,15 +1,9 @@
 #!/usr/bin/env python3
 """Runs --fit on full days, and checks what it prints against runs without --fit."""
-import json
-import os
 import random
 import re
-import subprocess
-import time
 
-
-def clock(minute):
-    return "%02d:%02d" % divmod(minute, 60)
+from helpers import clock, output_of, run, timetable
 
 
 def full_day(seed, lengths):
@@ -30,11 +24,6 @@ def full_day(seed, lengths):
     return dict(start="09:00", end="17:00", experts=experts, issues=issues)
 
 
-def run(meeting, *options):
-    command = [os.environ["PROGRAM"], *options]
-    return subprocess.run(command, input=json.dumps(meeting), text=True, capture_output=True)
-
-
 def keeping(meeting, numbers, others):
     """The same file, in which every other issue has the status `others`."""
     issues = [it if it["id"] in numbers else {**it, "status": others} for it in meeting["issues"]]
@@ -42,22 +31,16 @@ def keeping(meeting, numbers, others):
 
 
 def check(meeting):
-    began = time.monotonic()
-    fitted = run(meeting, "--fit")
-    seconds = time.monotonic() - began
-    print(f"{len(meeting['issues'])} issues took {seconds:.1f} s")
-    assert fitted.returncode == 0 and seconds < 30, fitted.stderr
-
-    report, table = fitted.stdout.split("\nLeft out ")
-    held = {int(number) for number in re.findall(r"^\d\S+ +#(\d+)", report, re.M)}
+    report, table = output_of(meeting, "--fit", timeout=30).split("\nLeft out ")
+    held = {row.number for row in timetable(report)}
     rows = [(int(number), why) for number, why in re.findall(r"^#(\d+) .*  (\S.*)$", table, re.M)]
     turns = sorted(meeting["issues"], key=lambda it: (-it.get("priority", 0), it["id"]))
     assert [number for number, _ in rows] == [it["id"] for it in turns if it["id"] not in held]
-    assert report == run(keeping(meeting, held, "deferred")).stdout
+    assert report == output_of(keeping(meeting, held, "deferred"))
 
     fixed = {it["id"]: it["at"] for it in meeting["issues"] if "at" in it}
-    for start, number in re.findall(r"^(\d\d:\d\d)\S+ +#(\d+)", report, re.M):
-        assert fixed.get(int(number), start) == start, number
+    for row in timetable(report):
+        assert fixed.get(row.number, row.start) == row.start, row
 
     for number, why in rows:
         if why.startswith("can't be held"):
@@ -84,5 +67,5 @@ assert any("#81 at 12:00" in why for why in check(day))
 # A long backlog, in which a guest's half hour is asked for again and again.
 issues = [dict(id=n + 1, title="T", topic="T", minutes=10, experts=["E"]) for n in range(10_000)]
 experts = [{"name": "E", "from": "16:30"}]
-printed = run(dict(start="09:00", end="17:00", experts=experts, issues=issues), "--fit").stdout
+printed = output_of(dict(start="09:00", end="17:00", experts=experts, issues=issues), "--fit")
 assert printed.count("can't be held with #1 #2 #3: E from 16:30\n") == 9_997

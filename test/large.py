@@ -1,19 +1,9 @@
 #!/usr/bin/env python3
 """Runs the built program on large meetings, and checks the rules against the text that it prints."""
-import json
-import os
 import random
 import re
-import subprocess
-import time
 
-
-def clock(minute):
-    return "%02d:%02d" % divmod(minute, 60)
-
-
-def minute(text):
-    return int(text[:2]) * 60 + int(text[3:])
+from helpers import clock, minute, output_of, timetable
 
 
 def make_meeting(lengths, expert_count, spare, limited_share, unselected, fixed_every):
@@ -59,8 +49,8 @@ def stays_in(order, starts):
 
 def check(meeting, selected_count, printed):
     selected = {issue["id"]: issue for issue in meeting["issues"][:selected_count]}
-    rows = re.findall(r"^(\d\d:\d\d)-(\d\d:\d\d) +#(\d+)", printed, re.M)
-    order = [selected[int(number)] for _, _, number in rows]
+    rows = timetable(printed)
+    order = [selected[row.number] for row in rows]
     assert sorted(issue["id"] for issue in order) == sorted(selected)
 
     now, held = 0, set()
@@ -72,7 +62,7 @@ def check(meeting, selected_count, printed):
         held.add(issue["id"])
     assert now <= minute(meeting["end"])
 
-    stays = stays_in(order, [minute(start) for start, _, _ in rows])
+    stays = stays_in(order, [minute(row.start) for row in rows])
     for expert in meeting["experts"]:
         if expert["name"] in stays:
             joins, leaves, _ = stays[expert["name"]]
@@ -94,23 +84,21 @@ def check(meeting, selected_count, printed):
     assert total < old_total or any("at" in issue for issue in order)
 
 
-def run(lengths, expert_count, spare, limited_share, unselected=0, fixed_every=None):
+def check_drawn(lengths, expert_count, spare, limited_share, unselected=0, fixed_every=None):
     meeting = make_meeting(lengths, expert_count, spare, limited_share, unselected, fixed_every)
-    began = time.monotonic()
-    printed = subprocess.check_output([os.environ["PROGRAM"]], input=json.dumps(meeting), text=True)
-    print(f"{len(lengths)} issues took {time.monotonic() - began:.1f} s")
+    printed = output_of(meeting)
     check(meeting, len(lengths), printed)
     return printed
 
 
 # A usual meeting is searched in full, however long the backlog is.
-assert "(the least possible)" in run([5, 10, 15, 25] * 5, 10, 30, 0.3, unselected=100_000)
+assert "(the least possible)" in check_drawn([5, 10, 15, 25] * 5, 10, 30, 0.3, unselected=100_000)
 
 # A long day, with experts who come and go.
-run([5, 10, 15, 25] * 10, 20, 120, 0.5)
+check_drawn([5, 10, 15, 25] * 10, 20, 120, 0.5)
 
 # The most issues that a day can hold.
-run([1] * 1440, 50, 0, 0)
+check_drawn([1] * 1440, 50, 0, 0)
 
 # A day with no minute to spare around five fixed times.
-run([5, 10, 15, 25] * 10, 20, 0, 0, fixed_every=8)
+check_drawn([5, 10, 15, 25] * 10, 20, 0, 0, fixed_every=8)
