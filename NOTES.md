@@ -11,20 +11,18 @@
 8. With `--fit` the command never exits with 1 or 4, and a meeting that gets an agenda without it gets the same one.
 
 ## Other rules
-- An agenda may have pauses, and may begin late. A pause counts as waiting for everyone who has joined and can't leave yet.
-- The old agenda is the old module's order, run without pauses from the start of the meeting. If that isn't valid, its waiting is still shown, but the new agenda may have more, even if the old order would only need a late start or a break. It isn't valid unless each issue with a fixed time happens to start then.
 - Each expert is available for one stretch of time, and a meeting can't pass midnight.
-- The selection passes over an issue that doesn't fit, and goes on to the next. Equal priorities go by issue number.
-- A vote is selected only if its discussion is done or selected. A vote that outranks its open discussion brings it along, if both fit.
-- The old order compares topics by their bytes, so capitals come first, and then goes by issue number.
-- A file is refused if it has an unknown field, a repeated name or number, an unlisted expert or discussion, or a vote on a vote, even in an issue that isn't selected. That includes an expert who's named twice on one issue.
+- A file is refused if it has an unknown field, an unlisted expert or discussion, or a vote on a vote. That holds even in an issue that isn't selected, as does the rule against repeats.
 - `"at": null` isn't a time, so it's refused, as a null `from` or `until` is. A time outside the meeting's hours is read, and then its issue can't be held.
-- The warnings about fixed times come after the report. A run that can't write its report gives none.
-- A fixed time plays no part in the selection or the turns. So with `--fit`, an issue that has one is left out if those taken before it leave it no room.
+- A vote is selected only if its discussion is done or selected. A vote that outranks its open discussion brings it along, if both fit. With `--fit` the two are taken or left together, and the discussion counts as taken just before its vote.
+- The old order compares topics by their bytes, so capitals come first, and then goes by issue number.
 - If the old agenda is valid and the search finds nothing with less waiting, the old one is printed.
 - An expert whom no selected issue needs isn't listed.
+- A fixed time has no effect on the report if its issue is done, deferred or not selected.
+- The warnings about fixed times come after the report, in order of number. A run that can't write its report gives none.
+- The messages for exit codes 1 and 4 both suggest `--fit`.
 - The searches are limited by their width and not by the clock, so the same input always gives the same output.
-- Without `--fit`, a meeting whose selected issues can't all be held is refused, and nothing is dropped. It gets exit code 4 if neither search shows that it's impossible and the one for less waiting finds no agenda, even if the quick one found one. Both refusals suggest `--fit`.
-- With `--fit`, an issue and any discussion that it brings are taken only if some valid agenda holds them and everything taken so far. Waiting plays no part. The discussion counts as taken just before its vote.
-- In a reason for leaving an issue out, a vote is tried without its discussion unless that's named. So "alone" means just the vote.
-- If `--fit` takes issues for which the search for less waiting then finds no agenda, it prints the one that showed that they can be held. That one was made with no thought of waiting.
+- With `--fit`, the report is the one for the same file with the left-out issues deferred, if that gets an agenda.
+- With `--fit`, neither waiting nor a fixed time gives an issue any advantage. So one with a fixed time is left out if those taken before it leave it no room.
+- A clash names what remains of the issues taken before it, and of any discussion that it brings, once each that's surely not needed for the clash has been dropped, earliest first. A vote is tried without its discussion unless that's named, so "alone" means just the vote.
+- After its colon, a reason gives the fixed times of the issue and the named ones, in order of number. Then come the experts whom they need, and who aren't there for the whole meeting.

@@ -1,76 +1,103 @@
 # agenda
 
-Orders a working group's issues so that its experts spend less time waiting. An expert stays from their first item through their last, and waits through whatever comes between.
+This command orders the issues for a working group's meeting so that its experts spend less time waiting. Each issue needs certain experts. An expert stays from their first item through their last, and waits through whatever comes between.
 
-The old Go module in oldagenda/ still selects the issues. In place of its sort by topic, this command searches partial agendas, dropping any that another clearly beats. It prints a timed agenda, when each expert joins and leaves, and the waiting under both orders.
+The group's old Go module, in oldagenda/, selects the issues and sorts them by topic. This command keeps that selection, and searches for a better order.
 
-## Running it
-You need Stet, Go 1.23 or later, and a C compiler. Keep tmp/main.foreign beside the program.
+## Making an agenda
+You need Stet, Go 1.23 or later, and a C compiler. Describe the meeting in a JSON file, like this one in examples/small.json:
+
+    {
+      "start": "09:00",
+      "end": "10:00",
+      "experts": [{"name": "Ana"}, {"name": "Bo"}],
+      "issues": [
+        {"id": 1, "title": "Contrast", "topic": "Color", "minutes": 15, "experts": ["Ana"]},
+        {"id": 2, "title": "Color fonts", "topic": "Fonts", "minutes": 30, "experts": ["Bo"]},
+        {"id": 3, "title": "Masonry", "topic": "Layout", "minutes": 15, "experts": ["Ana", "Bo"]}
+      ]
+    }
+
+Then build the program, and give it the file. It reads standard input if you name none. If you move the program, keep tmp/main.foreign beside it.
 
     stet build
-    tmp/main examples/styles.json
+    tmp/main examples/small.json
 
-    Time         Issue  Topic   Title                             Experts
-    09:00-09:15  #14    Color   Contrast function                 Bo
-    09:15-09:40  #12    Layout  Gaps in subgrids                  Bo, Chen
-    09:40-09:45  #15    Layout  Adopt subgrid gaps (vote on #12)  Ana, Bo, Chen
-    09:45-10:00  #19    Text    Underline offsets                 Ana, Chen
-    10:00-10:20  #11    Color   Wide-gamut blending               Ana, Eli
-    10:20-10:40  #16    Fonts   Color fonts                       Ana, Eli
-    10:40-10:55  #13    Fonts   Fallback metrics                  Chen, Dara
-    10:55-11:15  #17    Text    Ruby overhang                     Dara
+It prints a timed agenda, when each expert joins and leaves, and the waiting under both orders:
+
+    Time         Issue  Topic   Title        Experts
+    09:00-09:15  #1     Color   Contrast     Ana
+    09:15-09:30  #3     Layout  Masonry      Ana, Bo
+    09:30-10:00  #2     Fonts   Color fonts  Bo
 
     Expert  Joins  Leaves  Waits  Waits by topic
-    Ana     09:40  10:40       0              75
-    Bo      09:00  09:45       0              35
-    Chen    09:15  10:55      40              40
-    Dara    10:40  11:15       0              50
-    Eli     10:00  10:40       0              30
+    Ana     09:00  09:30       0              30
+    Bo      09:15  10:00       0               0
 
-    Waiting in this order: 40 minutes (the least possible)
-    Waiting sorted by topic: 230 minutes (#11 #14 #13 #16 #12 #15 #17 #19)
+    Waiting in this order: 0 minutes (the least possible)
+    Waiting sorted by topic: 30 minutes (#1 #2 #3)
 
-A meeting of up to about 20 issues is usually searched in full within a second. A larger one gets the best agenda found in five to ten seconds, and the output says so. `--width N` sets how many partial agendas are kept at each step, and so trades time and memory for a wider search. The default is about 14,000 for 30 issues. A day of 1,440 one-minute issues takes half a minute, or several minutes if each needs dozens of experts.
+In the order by topic, Ana would have waited through Bo's half hour. There are more files to try in examples/.
 
-If the selected issues can't all be held, the meeting is refused, and the message suggests `--fit`. That's usually settled at once, by a quick search that ignores waiting.
+## What is proved, and what is only tested
+**These rules are checked on every run,** and an agenda that keeps them is called valid. It's proved that the check enforces exactly these, and that no agenda can skip it. The program panics if a search breaks one, or miscounts its waiting.
+- Every selected issue appears once, for its full time, and no other does.
+- Items keep to the meeting's hours and never overlap.
+- Each item's experts are available for all of it.
+- A vote starts only after its discussion has ended, if both are at this meeting.
+- An issue with a fixed time starts at exactly that time.
 
-| Exit code | Meaning |
-|-|-|
-| 1 | No valid agenda exists. The message names the issues that don't fit, where it can. |
-| 2 | The input or an option is wrong. |
-| 3 | The output couldn't be written. |
-| 4 | No valid agenda was found, but the search was cut short. A larger `--width` might find one, or there may be none. |
-| 5 | The old module's selection was wrong. |
+**These are proved,** for a meeting of any size, in every run that passes those checks.
+- If the waiting is called "the least possible", no valid agenda has less.
+- If the order by topic is valid, the meeting is never refused, and the total waiting is no more than in that order.
+- The command only exits with 1 if no agenda is valid. If it names issues that don't fit between two times, they really don't.
+- The meeting has just the issues that the old module selected, and every expert whom they need.
+- An expert joins at the start of their first item and leaves at the end of their last. Their waiting is the sum of the gaps between their items.
+- An accepted file has no two experts with one name, no two issues with one number, and no issue that names an expert twice.
 
-At the default width, exit 4 is for days that are hard to settle. Such a day has dozens of issues and hardly a minute to spare. Guests or fixed times cut it into gaps, and the issues have so many different lengths that counting doesn't show whether they fit, as with lengths of 4, 6, 8 and so on up to 20 minutes, and one of 5. A tight day that can be held also gets exit 4 if the search for less waiting misses all of its agendas. `--fit` then prints any that the quick search finds.
+With the option `--fit`, which is described below, all of that applies to a copy of the file in which the left-out issues are deferred. These are proved too.
+- The command never exits with 1 or 4.
+- Every open issue is either on the agenda, as the file gives it, or listed once as left out.
+- If an issue is listed as one that can't be held, alone or with certain others, no valid agenda holds them. Those others were already taken, or are its own discussion.
+- An issue that was taken is never given up at a later turn, unless the turns are given again to make room for an earlier issue.
 
-## Starting an issue at its announced time
-An issue with an `at` field starts at exactly that time, and the others go around it with as little waiting as can be found. Any number of issues may have one. Lunch is just an issue that needs no experts:
+**The rest is only tested,** mostly by comparing drawn meetings with slow and simple models.
+- It's only tested that the searches pass their checks, and that they finish on ordinary meetings. One that's cut short can miss an agenda. Nothing is proved about how long a run takes.
+- The old module's selection is only tested. A run notices some wrong selections, but not one that just leaves out an issue or is in the wrong order.
+- The rest of `--fit` is only tested. That covers the order of the turns, that an issue which can be held is taken, which reason is given, and that a clash names no more issues than it should. It also covers that the copy keeps the file's times, and that a meeting keeps the agenda that it gets without `--fit`.
+- Reading the file is only tested, apart from the repeats above. So are the warnings, that a refusal names issues whenever it could, and printing each figure, name and time in its right place, except in the line that begins "Waiting in this order".
+
+## The input
+Times are written as HH:MM, from 00:00 to 24:00.
+
+| In | Field | Meaning |
+|-|-|-|
+| the file | `start`, `end` | The meeting's hours |
+| | `experts`, `issues` | Lists of the two things below |
+| an expert | `name` | What the issues call them |
+| | `from`, `until` | When they're available. Either may be left out. |
+| an issue | `id`, `title`, `topic`, `minutes` | The id is a positive number. |
+| | `experts` | The names of those who have to be there |
+| | `priority` | The default is 0. |
+| | `status` | `open` (the default), `deferred` or `done` |
+| | `vote_on` | For a vote, the id of its discussion |
+| | `at` | A fixed time, at which it has to start |
+
+The old module gives each open issue a turn, highest priority first and then lowest number, and selects it if enough minutes are left.
+
+A fixed time doesn't help an issue to be selected. So lunch is an issue with a fixed time, no experts and a high priority:
 
     {"id": 3, "title": "Lunch", "topic": "General", "minutes": 60, "experts": [], "at": "12:00", "priority": 9}
 
-    tmp/main examples/at/lunch.json
+Without `--fit`, an agenda comes with a warning on standard error for each open issue that has a fixed time and wasn't selected.
 
-    Time         Issue  Topic    Title                Experts
-    11:00-11:40  #2     Fonts    Color fonts          Bo
-    11:40-12:00  #5     Text     Ruby overhang        Ana, Bo
-    12:00-13:00  #3     General  Lunch
-    13:00-13:20  #1     Color    Wide-gamut blending  Ana, Eli
-    13:20-14:00  #4     Layout   Masonry              Ana, Chen
-    …
+## Pauses and the order by topic
+An agenda may begin late or have pauses. A pause, like lunch, counts as waiting for everyone who has joined and can't leave yet.
 
-Ana is needed both before and after lunch, so she waits through it.
-
-A fixed time doesn't help an issue to be selected, which is why this lunch has a high priority. If the selected issues can't all be held at their times, the meeting is refused.
-
-On an issue that's done, deferred or not selected, a fixed time has no effect on the report. But a run without `--fit` that exits with 0 warns on standard error of each open one that wasn't selected, in order of number:
-
-    agenda: #4 is fixed at 12:00 but wasn't selected
-
-The order by topic ignores fixed times. If it misses one, the report says that it isn't valid, and it may have less waiting than any agenda that is.
+The order by topic runs from the meeting's start with no pause, and ignores fixed times and the experts' times. If that isn't valid, the report says why, and the new agenda may have more waiting.
 
 ## Putting off what can't be held
-With `--fit`, the command never exits with 1 or 4. Open issues have their turns as in the old selection, by priority and then by number, but each is only taken if some valid agenda holds it and everything taken so far. The report is the one for the same file with the other issues deferred, so a meeting that gets an agenda without `--fit` gets the same one. A list of any open issues that were left out follows it.
+If the selected issues can't all be held, the meeting is refused. With `--fit`, the issues have the same turns, but each is only taken if some valid agenda holds it and everything taken so far. The report is then followed by a list of the open issues that were left out.
 
     tmp/main --fit examples/fit/clashes.json
     …
@@ -79,78 +106,36 @@ With `--fit`, the command never exits with 1 or 4. Open issues have their turns 
     #2        Underline offsets  can't be held with #4 #5: Dara from 10:00
     #3        Color fonts        can't be held: Eli until 09:45, Dara from 10:00
 
-Each gets the first of these reasons that applies. After a colon come any fixed times of that issue and the named ones, in order of number. Then come the experts whom they need, and who aren't there for the whole meeting, as in `can't be held with #7: #7 at 09:00, Eli until 09:30`.
+Each gets the first of these reasons that applies. After a colon come the fixed times and the experts' times that are involved.
 
 | Why | Meaning |
 |-|-|
 | `needs #12 first` | It's a vote whose discussion is neither done nor on the agenda. |
-| `no time left` | At its turn too few minutes remained for it, with any discussion that it brings. |
+| `no time left` | Too few minutes remained at its turn. |
 | `can't be held: …` | It couldn't be held even alone. |
-| `can't be held with #4 #5: …` | It clashes with those issues. They're what remains of those taken before it, and of any discussion that it brings, once each that's surely not needed for the clash has been dropped, earliest first. |
+| `can't be held with #4 #5: …` | It clashes with those issues. |
 | `no agenda was found: try a larger --width` | A search was cut short before it could tell. |
 
-Whether some issues can be held is settled by the quick search, which `--width` limits too. At the default width it's seldom cut short, and then on days that are hard to settle, as for exit 4. Of 2,380 drawn days with up to 12 guests or fixed times, one had issues for which no agenda was found.
+## Large meetings
+There are two searches. The quick search ignores waiting, and only asks whether some issues can be held. The other looks for less waiting. `--width N` sets how many partial agendas they keep at each step, so a larger one costs time and memory but may find more. The default is about 14,000 for 30 issues. If the search for less waiting is cut short, you get the best agenda that it found, and the report says that a larger width may find less.
 
-At any width, an issue is still taken if the agenda has room for it, in a pause or in the slots of issues that were taken after its turn, without moving any that was taken before it. The later issues then have their turns again.
+At the default width, the searches seldom fail to settle whether a day can be held. A day on which they do has dozens of issues of many lengths, gaps between guests or fixed times, and hardly a minute to spare.
 
-A full day of 80 open issues and up to 25 experts usually takes under ten seconds, with or without guests and fixed times. Most of that is the search for less waiting. The hardest that was tried took 22. A day of 1,440 one-minute issues takes under a minute, or nearly two if all have fixed times and two of those clash.
+| Meeting | Usual time |
+|-|-|
+| Up to about 20 issues, searched in full | Under a second |
+| A larger one | Five to ten seconds |
+| A day of 80 open issues, with `--fit` | Under ten seconds, and 22 for the hardest that was tried |
+| A day of 1,440 one-minute issues | Under a minute, or a few minutes if each needs dozens of experts or their fixed times clash |
 
-## The input
-It's JSON, from a file or standard input. [examples/styles.json](examples/styles.json) is a whole one. Times are HH:MM, from 00:00 to 24:00.
+## Exit codes
+| Code | Meaning |
+|-|-|
+| 1 | No valid agenda exists. The message names the issues that don't fit, where it can. |
+| 2 | The input or an option is wrong. |
+| 3 | The output couldn't be written. |
+| 4 | The search for less waiting was cut short before it found an agenda, and the quick search didn't rule one out. Try a larger `--width`, or `--fit`, which prints any agenda that the quick search found, though that was made with no thought of waiting. |
+| 5 | The old module's selection was wrong. |
 
-| In | Field | Meaning |
-|-|-|-|
-| the file | `start`, `end` | The meeting's hours |
-| | `experts`, `issues` | Lists of the two things below |
-| an expert | `name` | |
-| | `from`, `until` | When they're available. Either may be left out. |
-| an issue | `id`, `title`, `topic`, `minutes` | The id is a positive number. |
-| | `experts` | The names of those who have to be there, once each |
-| | `priority` | The highest is selected first. The default is 0. |
-| | `status` | `open` (the default), `deferred` or `done`. Only open issues are selected. |
-| | `vote_on` | Makes it a vote, and gives the id of its discussion |
-| | `at` | The time at which it has to start, if that's been announced |
-
-## How sure it is
-**Checked on every run,** by a check that's proved to enforce exactly these rules, and that no agenda can skip. The program panics if the search breaks one.
-- Every selected issue appears once, for its full time, and no other does.
-- Items keep to the meeting's hours and never overlap.
-- Each item's experts are available for all of it.
-- A vote starts only after its discussion has ended, if both are at this meeting.
-- An issue with a fixed time starts at exactly that time.
-
-The search also checks its own bookkeeping, such as the waiting that it counted, and panics if that's wrong. Each agenda that the quick search finds, or that's made by adding an issue in a pause, is checked against the rules above.
-
-**Proved,** for a meeting of any size, in every run that passes those checks
-- If the waiting is called "the least possible", no valid agenda has less, in any order and with any pauses.
-- The command only exits with 1 if no agenda is valid.
-- If a refusal names issues, they really have to be held between the two times that it gives. Its minutes are their total, and that doesn't fit.
-- If the order by topic is valid, when it's run from the meeting's start with no pause, the meeting is never refused and the total waiting is no more than in that order. With a fixed time, that order is seldom valid.
-- A file that's accepted has no two experts with one name, no two issues with one number, and no issue that names an expert twice.
-- The meeting has just the issues that the old module selected, and every expert whom they need. If the command finds fault with that selection, it exits with 5.
-- An expert's joining and leaving times are the start of their first item and the end of their last. Their waiting is the sum of the gaps between their items.
-
-With `--fit`, the checks and proofs above apply to a copy of the file in which the left-out issues are deferred. That the copy keeps the file's hours and the experts' times is only tested. These are proved too:
-- If an issue is listed as one that can't be held, alone or with certain others, no valid agenda holds them, whatever else it has. The other reasons, such as `no time left`, are only tested.
-- Every open issue is on the agenda or in the list, and not both. The list has only open issues, once each.
-- Each issue on the agenda is as the file gives it, so none is made to fit by losing its fixed time.
-- An issue that was taken is never given up at a later turn. (That leaves out turns that are given again, to make room for an earlier issue.) If the old module then drops one, the command exits with 5.
-- An issue is only said to clash with issues that were already taken, or with its own discussion.
-- The command never exits with 1 or 4.
-
-The proofs are about what the command works out, once the file has been read. Apart from those repeats, reading the file is only tested. So is printing each figure, name and time in its right place, except in the line that begins "Waiting in this order". Nothing is proved about how long a run takes.
-
-**Only tested**
-- That the search passes its checks, and that it's complete on ordinary meetings and says so. Up to 7 issues, it's compared with a model that tries every order and every pause, and up to 14 with an exact table. On larger meetings, only its checks and the rules are tried.
-- That a search which is cut short finds an agenda if there is one. It can miss one. It's tried on drawn meetings of 25 to 44 issues that are known to have one, with long talks and guests who have short slots.
-- The rest of `--fit`'s choice: the order of the turns, that an issue which can be held is taken, which reason is given, and that a clash names no more issues than it should. Up to 10 issues, they're compared with a model that uses the exact table.
-- That no issue is left out if it could have a later one's slot. At narrow widths on drawn days, a model tries every start for each left-out issue.
-- That `--fit` prints the same report as the file with the left-out issues deferred, and keeps an agenda that the meeting gets without it. That's tried on drawn backlogs at narrow widths, and the first on full days too.
-- That the quick search passes its check and is seldom cut short. It's compared with the exact table up to 9 issues, and tried on meetings of 25 to 64 issues that are known to have an agenda, on drawn working days with guests and fixed times, and on days whose gaps are plainly too small.
-- That both searches do as well with fixed times. Up to 10 issues, the least waiting and `--fit`'s choice are compared with the exact table, and a few full days are tried. That a fixed time has no effect on the agenda if its issue is done, deferred or not selected is tried on drawn backlogs, and so are the warnings.
-- That a refusal names issues whenever some don't fit between two times.
-- The Go module and the call to it. The selection and the order by topic are compared with a model on drawn backlogs.
-- That a wrong selection is refused, as when it has a vote whose discussion is neither done nor selected. A run doesn't notice one that only leaves out an issue, or is in the wrong order.
-- Reading the input, and printing the result. The report's lines are compared with a model on drawn meetings, and a refusal's words and the list of left-out issues with a few examples.
-
-The terms that the claims use are in src/agenda.stet, src/attendance.stet and src/limits.stet. To follow the proof about the search, read src/course.stet and then src/proofs/search.stet. For `--fit`, read src/choice.stet. The quick search is in src/feasibility.stet, and its parts are in src/windows.stet, src/packing.stet and src/ceiling.stet.
+## Reading the code
+The terms that the claims use are in src/agenda.stet, src/attendance.stet and src/limits.stet. The search for less waiting is in src/search.stet, and its proof is in src/course.stet and src/proofs/search.stet. The quick search begins in src/feasibility.stet. `--fit` begins in src/fit.stet, and src/fallback.stet tells what it does when a search is cut short.

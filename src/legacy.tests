@@ -1,4 +1,4 @@
-// Compares the real Go module, through the port, with the rules that NOTES.md gives for it.
+// Compares the real Go module, through the port, with the rules in README.md and NOTES.md.
 import random
 
 // Each turn goes to the open issue with the highest priority, and then the lowest number.

@@ -42,6 +42,18 @@ test "the example's agenda, from a file or from standard input" with scenarios {
   })
 }
 
+const readme: Str = embed "../README.md"
+
+test "the README's first example runs as it's shown" with scenarios {
+  input = example("small.json")
+  stdout = example("small.txt")
+  unindented = readme.replace("\n    ", "\n")
+  expect unindented.contains(input) and unindented.contains(stdout)
+  with_tool(() => {
+    expect run_command("", input: input) == CommandResult { stdout }
+  })
+}
+
 // By topic, the vote is first. Bo has to be heard first, and Cy isn't there until 09:20.
 const awkward = """
   \{"start": "09:00", "end": "09:31",

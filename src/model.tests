@@ -1,5 +1,5 @@
-// Slow and obvious answers, written from the words of SPEC.md and README.md. They share no code
-// with what they check, even where the two look alike, so that one slip can't change both.
+// Slow and obvious answers, written from the words of SPEC.md, README.md and NOTES.md. They share
+// no code with what they check, even where the two look alike, so that one slip can't change both.
 import ./agenda { Slot }
 import ./backlog { Backlog, Issue }
 import ./choice { LeftOut, Reason }
