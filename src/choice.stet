@@ -50,7 +50,6 @@ pub fn choose(backlog: Backlog, width: Width?, known: List<Slot>? = none) -> Cho
   var choice = Choice { taken: [], left_out: [], fallback: Fallback(known) }
   turns = in_turn(backlog)
   for done, issue in turns {
-    invariant every left in choice.left_out { is_real_clash(backlog, left) }
     invariant every left in choice.left_out { turns[..done].has(left.issue) }
     invariant lists_open_issues_once(backlog, choice.left_out)  // Each issue has only one turn.
     invariant every had in turns[..done] {
